@@ -1,0 +1,73 @@
+// The job that repeats, as the user describes it before the first run.
+
+// Errors are squared, summed and multiplied by the gain. Below this size, none of that can overflow
+// an F64.
+pub const max_magnitude = 1e100
+
+// The samples from start up to, but not including, end.
+pub data Stretch { start: Int, end: Int }
+
+pub data Task {
+  // The trace that each run should follow.
+  target: List<F64>,
+  // The commands for the first run, one for each sample of the target.
+  first_commands: List<F64>,
+  // The limits of every command.
+  low: F64,
+  high: F64,
+  // The commands in these stretches keep their first values.
+  locked: List<Stretch> = [],
+  // Whether each run leads straight into the next, as days do, so that the last commands show up in
+  // the first samples.
+  wraps: Bool = false,
+}
+
+pub type TaskError =
+  | empty_target
+  | unusable_target(Int)
+  | unusable_limits
+  | wrong_command_count(Int)
+  | command_outside_limits(Int)
+  | bad_stretch(Stretch)
+
+TaskError is Shown {
+  fn text(self) -> Text {
+    match self {
+      :empty_target => "the target has no samples"
+      :unusable_target(at) => "sample {at} of the target isn't a number within ±{max_magnitude}"
+      :unusable_limits => "the limits must be numbers within ±{max_magnitude}, with low <= high"
+      :wrong_command_count(needed) => "the target needs {needed} commands, one for each sample"
+      :command_outside_limits(at) => "command {at} is outside the limits"
+      :bad_stretch(stretch) => "{stretch.start}..{stretch.end} isn't a stretch of the commands"
+    }
+  }
+}
+
+// This is false for NaN and the infinities too.
+pub fn is_usable(number: F64) -> Bool { -max_magnitude <= number <= max_magnitude }
+
+pub fn Task.check(self) fails TaskError {
+  claim succeeds == @is_valid()
+
+  length = @target.size
+  if length == 0 { fail :empty_target }
+  if @target.find_where(value => not is_usable(value)) is some(at) { fail :unusable_target(at) }
+  if not (is_usable(@low) and is_usable(@high) and @low <= @high) { fail :unusable_limits }
+  if @first_commands.size != length { fail :wrong_command_count(length) }
+  for at, command in @first_commands {
+    if not (@low <= command <= @high) { fail :command_outside_limits(at) }
+  }
+
+  for stretch in @locked {
+    if not (0 <= stretch.start <= stretch.end <= length) { fail :bad_stretch(stretch) }
+  }
+}
+
+pub spec fn Task.is_valid(self) -> Bool {
+  @target.size > 0
+    and (every value in @target { -1e100 <= value <= 1e100 })
+    and -1e100 <= @low <= @high <= 1e100
+    and @first_commands.size == @target.size
+    and (every command in @first_commands { @low <= command <= @high })
+    and every stretch in @locked { 0 <= stretch.start <= stretch.end <= @target.size }
+}
