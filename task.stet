@@ -71,3 +71,38 @@ pub spec fn Task.is_valid(self) -> Bool {
     and (every command in @first_commands { @low <= command <= @high })
     and every stretch in @locked { 0 <= stretch.start <= stretch.end <= @target.size }
 }
+
+// Says for each command whether it's locked.
+pub fn Task.locks(self) -> List<Bool> {
+  proved require @is_valid()
+
+  claim result.size == @target.size
+  claim every at, is_locked in result { is_locked == @is_locked(at) }
+
+  var locks = List.filled(@target.size, false)
+  for done, stretch in @locked {
+    invariant locks.size == @target.size
+    invariant every at, is_locked in locks {
+      is_locked == any earlier in @locked[..done] { earlier.start <= at < earlier.end }
+    }
+
+    locks[stretch.start..stretch.end].fill(true)
+  }
+
+  locks
+}
+
+pub spec fn Task.is_locked(self, at: Int) -> Bool {
+  any stretch in @locked { stretch.start <= at < stretch.end }
+}
+
+// Whether a sequence has the right length, is within the limits and leaves the locked stretches as
+// they were at first.
+pub spec fn Task.allows(self, commands: [F64]) -> Bool {
+  commands.size == @target.size
+    and commands.size == @first_commands.size
+    and (every command in commands { @low <= command <= @high })
+    and every at, command in commands {
+      if @is_locked(at) { identical(command, @first_commands[at]) }
+    }
+}

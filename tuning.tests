@@ -1,0 +1,15 @@
+const usual = Tuning { gain: 0.5, delay: 1 }
+
+test "the gain may have either sign, or be zero" {
+  Tuning { ..usual, gain: each(-2.0, 0.0, 300.0) }.check(4)
+}
+
+test "the default smoothing suits even a task of one sample" {
+  Tuning { gain: 0.5, delay: 0 }.check(1)
+}
+
+test "a setting that's out of range is refused by name" {
+  expect Tuning { ..usual, gain: each(F64.nan(), F64.infinity()) }.check(4) fails :bad_gain
+  expect Tuning { ..usual, delay: each(-1, 4) }.check(4) fails :bad_delay
+  expect Tuning { ..usual, smoothing: each(-1, 5) }.check(4) fails :bad_smoothing
+}
