@@ -1,0 +1,40 @@
+// The errors of one run. Each is the target minus the measurement, or none if that's missing.
+
+import ./task { is_usable, max_magnitude }
+
+pub type TraceError = wrong_sample_count(Int) | unusable_sample(Int) | nothing_measured
+
+TraceError is Shown {
+  fn text(self) -> Text {
+    match self {
+      :wrong_sample_count(needed) => "a completed run needs {needed} samples, with none for a gap"
+      :unusable_sample(at) =>
+        "sample {at} isn't a number within ±{max_magnitude}, so pass none if it's missing"
+      :nothing_measured => "every sample of the run is missing"
+    }
+  }
+}
+
+pub fn errors_of(target: [F64], measured: [F64?]) -> List<F64?> fails TraceError {
+  claim succeeds == is_valid_trace(measured, target.size)
+  claim if succeeds {
+    result.size == target.size
+      and every at, error in result { (error is none) == (measured[at] is none) }
+  }
+
+  if measured.size != target.size { fail :wrong_sample_count(target.size) }
+  for at, sample in measured {
+    if sample is some(value) and not is_usable(value) { fail :unusable_sample(at) }
+  }
+
+  if measured.all(sample => sample is none) { fail :nothing_measured }
+  List.filled_by(target.size, at => measured[at].map(value => target[at] - value))
+}
+
+pub spec fn is_valid_trace(measured: [F64?], length: Int) -> Bool {
+  measured.size == length
+    and (any sample in measured { sample is not none })
+    and every sample in measured {
+      if sample is some(value) { -1e100 <= value <= 1e100 }
+    }
+}
