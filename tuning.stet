@@ -10,9 +10,22 @@ pub data Tuning {
   delay: Int,
   // How many samples on each side an error is averaged with.
   smoothing: Int = 1,
+  // A run is worse if its error is above the best run's by more than this fraction.
+  tolerance: F64 = 0.25,
+  // A run whose error is no more than this is never worse, however good the best run was.
+  error_floor: F64 = 0.0,
+  // To become the best, a run has to measure this fraction of the samples that the best is scored
+  // on.
+  min_coverage: F64 = 0.8,
 }
 
-pub type TuningError = bad_gain | bad_delay | bad_smoothing
+pub type TuningError =
+  | bad_gain
+  | bad_delay
+  | bad_smoothing
+  | bad_tolerance
+  | bad_error_floor
+  | bad_min_coverage
 
 TuningError is Shown {
   fn text(self) -> Text {
@@ -20,6 +33,9 @@ TuningError is Shown {
       :bad_gain => "gain must be a number within ±{max_magnitude}"
       :bad_delay => "delay must be at least 0, and less than the length of the target"
       :bad_smoothing => "smoothing must be from 0 to the length of the target"
+      :bad_tolerance => "tolerance must be from 0 to {max_magnitude}"
+      :bad_error_floor => "error_floor must be from 0 to {max_magnitude}"
+      :bad_min_coverage => "min_coverage must be from 0 to 1"
     }
   }
 }
@@ -31,8 +47,16 @@ pub fn Tuning.check(self, length: Size) fails TuningError {
   if not is_usable(@gain) { fail :bad_gain }
   if not (0 <= @delay < length) { fail :bad_delay }
   if not (0 <= @smoothing <= length) { fail :bad_smoothing }
+  if not (0.0 <= @tolerance <= max_magnitude) { fail :bad_tolerance }
+  if not (0.0 <= @error_floor <= max_magnitude) { fail :bad_error_floor }
+  if not (0.0 <= @min_coverage <= 1.0) { fail :bad_min_coverage }
 }
 
 pub spec fn Tuning.is_valid(self, length: Int) -> Bool {
-  -1e100 <= @gain <= 1e100 and 0 <= @delay < length and 0 <= @smoothing <= length
+  -1e100 <= @gain <= 1e100
+    and 0 <= @delay < length
+    and 0 <= @smoothing <= length
+    and 0.0 <= @tolerance <= 1e100
+    and 0.0 <= @error_floor <= 1e100
+    and 0.0 <= @min_coverage <= 1.0
 }

@@ -1,0 +1,42 @@
+const usual = Tuning { gain: 0.5, delay: 0 }
+const fours: List<F64?> = [4.0, -4.0, 4.0, -4.0, 4.0]
+
+fn all_of(error: F64) -> List<F64?> { List.filled(5, some(error)) }
+
+expect root_mean_square([1.0, none, -7.0, none]) == 5.0
+expect root_mean_square([none, none]) is none
+
+test "a run is better below the best, and worse beyond the tolerance" {
+  expect judge(all_of(3.9), fours, usual) == :better
+  expect judge(all_of(each(4.0, 5.0)), fours, usual) == :similar
+  expect judge(all_of(5.1), fours, usual) == :worse
+}
+
+test "a run at or under the error floor is never worse" {
+  tuning = Tuning { ..usual, error_floor: 8.0 }
+  expect judge(all_of(8.0), fours, tuning) == :similar
+  expect judge(all_of(8.1), fours, tuning) == :worse
+}
+
+test "a run gains nothing by missing the place where the errors are large" {
+  expect judge([1.0, 1.0, none, 1.0, 1.0], [1.0, 1.0, 9.0, 1.0, 1.0], usual) == :similar
+  expect judge([2.0, 2.0, none, 2.0, 2.0], [1.0, 1.0, 9.0, 1.0, 1.0], usual) == :worse
+}
+
+test "a run loses nothing by measuring a place that the best run missed" {
+  expect judge([1.0, 1.0, 9.0, 1.0, 1.0], [2.0, 2.0, none, 2.0, 2.0], usual) == :better
+}
+
+test "a run with many gaps can be worse, but can't be better" {
+  expect judge([1.0, none, 1.0, 1.0, 1.0], fours, usual) == :better
+  expect judge([1.0, none, none, 1.0, 1.0], fours, usual) == :partial
+  expect judge([9.0, none, none, none, none], fours, usual) == :worse
+}
+
+test "samples that are never measured don't count against coverage" {
+  expect judge([1.0, none, none], [2.0, none, none], usual) == :better
+}
+
+test "runs with no sample in common can't be compared" {
+  expect judge([1.0, none], [none, 2.0], Tuning { ..usual, min_coverage: 0.0 }) == :partial
+}
