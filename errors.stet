@@ -31,6 +31,12 @@ pub fn errors_of(target: [F64], measured: [F64?]) -> List<F64?> fails TraceError
   List.filled_by(target.size, at => measured[at].map(value => target[at] - value))
 }
 
+pub fn with_gaps_filled(errors: [F64?], others: [F64?]) -> List<F64?> {
+  proved require errors.size == others.size
+
+  List.filled_by(errors.size, at => errors[at] else others[at])
+}
+
 pub spec fn is_valid_trace(measured: [F64?], length: Int) -> Bool {
   measured.size == length
     and (any sample in measured { sample is not none })

@@ -4,7 +4,8 @@
 pub module
 
 import ./correction { corrected }
-import ./errors { errors_of, is_valid_trace }
+import ./errors { errors_of, is_valid_trace, with_gaps_filled }
+import ./scoring { judge, root_mean_square }
 import ./task
 import ./tuning
 
@@ -18,14 +19,42 @@ pub type TraceError = errors.TraceError
 // How a run ended. A completed one has a sample for each of the target's, with none for a gap.
 pub type Run = completed([F64?]) | aborted
 
+// What the learner made of a run.
+pub type Outcome =
+  // The run used the best commands, as the first run does, and so set the error to beat.
+  | baseline
+  // The run's commands are now the best.
+  | improved
+  // It was no better than the best, but within the tolerance.
+  | steady
+  // It had too many gaps to become the best.
+  | partial
+  // It was worse than the best. The commands are kept, in case that was a passing disturbance.
+  | worse
+  // Too many runs were worse, so the best commands are back and the gain is halved.
+  | retreated
+  // It was aborted, and nothing has changed.
+  | ignored
+
 pub type Learner {
   pub readonly task: Task,
+  // This holds the current gain, which each retreat lowers.
   pub readonly tuning: Tuning,
   // The commands to use for the next run.
   pub readonly commands: List<F64>,
+  // The commands of the best run so far, or the first commands until there has been one.
+  pub readonly best_commands: List<F64>,
+  // The root mean square error of the last completed run, over the samples that it measured.
+  pub readonly last_error: F64? = none,
+  // How many runs in a row have been worse than the best, not counting partial or aborted ones.
+  pub readonly worse_runs: Size = 0,
+  // The best run's errors. Its gaps are filled from other runs, since otherwise the commands could
+  // go wrong there unnoticed.
+  errors_to_beat: List<F64?>,
 }
   claim @task.is_valid() and @tuning.is_valid(@task.target.size)
-  claim @task.allows(@commands)
+  claim @errors_to_beat.size == @task.target.size
+  claim @task.allows(@commands) and @task.allows(@best_commands)
   claim every method { identical(@task, old @task) }
 
 pub fn Learner.new(take task: Task, tuning: Tuning) -> Learner fails TaskError | TuningError {
@@ -34,19 +63,118 @@ pub fn Learner.new(take task: Task, tuning: Tuning) -> Learner fails TaskError |
     identical(result.task, old task)
       and identical(result.tuning, tuning)
       and identical(result.commands, (old task).first_commands)
+      and identical(result.best_commands, (old task).first_commands)
   }
 
   task.check()
   tuning.check(task.target.size)
-  Learner { commands: task.first_commands, task, tuning }
+  Learner {
+    commands: task.first_commands,
+    best_commands: task.first_commands,
+    errors_to_beat: List<F64?>.filled(task.target.size, none),
+    task,
+    tuning,
+  }
 }
 
 // Takes the result of running the current commands, and works out the next ones.
-pub fn Learner.record(edit self, run: Run) fails TraceError {
+pub fn Learner.record(edit self, run: Run) -> Outcome fails TraceError {
   claim fails == (run is :completed(trace) and not is_valid_trace(trace, @task.target.size))
   claim if fails or run is :aborted { identical(self, old self) }
+  claim if succeeds { (result == :ignored) == (run is :aborted) }
 
-  :completed(measured) = run else return
+  // The best sequence is only ever replaced by one that was just run.
+  claim if succeeds {
+    identical(@best_commands, if result == :improved { old @commands } else { old @best_commands })
+  }
+
+  claim if succeeds and result == :retreated {
+    @has_retreated_from(old self) and old @worse_runs + 1 >= @tuning.patience
+  } else {
+    identical(@tuning, old @tuning)
+  }
+
+  claim if succeeds and result == :worse {
+    identical(@commands, old @commands)
+      and @worse_runs == old @worse_runs + 1
+      and @worse_runs < @tuning.patience
+  }
+
+  :completed(measured) = run else return :ignored
   run_errors = errors_of(@task.target, measured)
+  @last_error = root_mean_square(run_errors)
+
+  // If the best commands do worse than they did, it's the machine that has changed. Holding runs to
+  // the old score would make every one of them worse from then on.
+  if @commands == @best_commands {
+    @score_best(run_errors)
+    @learn_from(run_errors)
+    return :baseline
+  }
+
+  match judge(run_errors, @errors_to_beat, @tuning) {
+    :better => {
+      @best_commands = @commands
+      @score_best(run_errors)
+      @learn_from(run_errors)
+      :improved
+    }
+    :similar => {
+      @worse_runs = 0
+      @learn_from(run_errors)
+      :steady
+    }
+    :partial => {
+      // worse_runs stays, since this run may have missed the place that made the last one worse.
+      @learn_from(run_errors)
+      :partial
+    }
+    :worse if @worse_runs + 1 < @tuning.patience => {
+      @worse_runs += 1
+      :worse
+    }
+    :worse => {
+      @retreat()
+      :retreated
+    }
+  }
+}
+
+fn Learner.score_best(edit self, run_errors: [F64?]) {
+  proved require run_errors.size == @task.target.size
+
+  @errors_to_beat = with_gaps_filled(run_errors, @errors_to_beat)
+  @worse_runs = 0
+}
+
+fn Learner.learn_from(edit self, run_errors: [F64?]) {
+  proved require run_errors.size == @task.target.size
+
+  @errors_to_beat = with_gaps_filled(@errors_to_beat, run_errors)
   @commands = corrected(@task, @tuning, @commands, run_errors)
+}
+
+// Restores the best commands and halves the gain. record does this when runs get worse. Call it
+// yourself if the commands are why a run was aborted, since an aborted run leaves them in place.
+pub fn Learner.retreat(edit self) {
+  claim @has_retreated_from(old self)
+
+  @commands = @best_commands
+  @tuning.gain /= 2.0
+  @worse_runs = 0
+}
+
+spec fn Learner.has_retreated_from(self, before: Learner) -> Bool {
+  identical(@commands, before.best_commands)
+    and identical(@best_commands, before.best_commands)
+    and identical(@tuning, Tuning { ..before.tuning, gain: before.tuning.gain / 2.0 })
+}
+
+// Changes the settings for later runs, and keeps what has been learned.
+pub fn Learner.retune(edit self, tuning: Tuning) fails TuningError {
+  claim succeeds == tuning.is_valid(@task.target.size)
+  claim identical(self, if succeeds { Learner { ..old self, tuning } } else { old self })
+
+  tuning.check(@task.target.size)
+  @tuning = tuning
 }

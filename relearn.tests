@@ -3,10 +3,16 @@ const zeros: List<F64> = [0.0, 0.0, 0.0, 0.0, 0.0]
 const level = Task { target: ones, first_commands: zeros, low: -100.0, high: 100.0 }
 const usual = Tuning { gain: 0.5, delay: 0, smoothing: 0 }
 
+fn Learner.run_with(edit self, run_errors: [F64?]) -> Outcome {
+  @record(:completed(run_errors.map(error => error.map(known => 1.0 - known))))
+}
+
+fn Learner.run_off_by(edit self, error: F64) -> Outcome { @run_with(List.filled(5, some(error))) }
+
 test "a learner starts from the first commands, and corrects them after a run" {
   var learner = Learner(level, usual)
   expect learner.commands == zeros
-  learner.record(:completed([0.0, 1.0, 2.0, none, -3.0]))
+  expect learner.record(:completed([0.0, 1.0, 2.0, none, -3.0])) == :baseline
   expect learner.commands == [0.5, 0.0, -0.5, 0.0, 2.0]
 }
 
@@ -17,8 +23,10 @@ test "a bad task or tuning is refused" {
 
 test "an aborted run teaches nothing" {
   var learner = Learner(level, usual)
+  _ = learner.run_off_by(2.0)
+  expect learner.run_off_by(9.0) == :worse
   before = learner
-  learner.record(:aborted)
+  expect learner.record(:aborted) == :ignored
   expect learner == before
 }
 
@@ -30,4 +38,81 @@ test "a trace that's cut short, empty or not made of numbers is refused, and cha
   expect learner.record(:completed([0.0, none, bad, 0.0, 0.0])) fails :unusable_sample(2)
   expect learner.record(:completed([none, none, none, none, none])) fails :nothing_measured
   expect learner == before
+}
+
+test "the last error leaves out the missing samples" {
+  var learner = Learner(level, usual)
+  expect learner.last_error is none
+  _ = learner.run_with([3.0, none, none, -3.0, none])
+  expect learner.last_error == 3.0
+}
+
+test "when runs get worse, the best commands come back with half the gain" {
+  var learner = Learner(level, usual)
+  expect learner.run_off_by(0.7) == :baseline
+  best = learner.commands
+  expect learner.run_off_by(0.3) == :improved
+  expect learner.run_off_by(0.35) == :steady
+  held = learner.commands
+  expect learner.run_off_by(0.4) == :worse
+  expect learner.commands == held and held != best
+  expect learner.run_off_by(0.4) == :retreated
+  expect learner.commands == best and learner.tuning.gain == 0.25
+}
+
+test "one bad run causes no retreat, unless patience is 1" {
+  var learner = Learner(level, usual)
+  expect [2.0, 9.0, 1.0, 9.0, 1.0, 9.0].map(error => learner.run_off_by(error))
+    == [:baseline, :worse, :improved, :worse, :steady, :worse]
+  expect learner.tuning.gain == 0.5
+
+  var hasty = Learner(level, Tuning { ..usual, patience: 1 })
+  expect [2.0, 9.0].map(error => hasty.run_off_by(error)) == [:baseline, :retreated]
+}
+
+test "a partial run doesn't put off a retreat" {
+  var learner = Learner(level, usual)
+  _ = learner.run_off_by(2.0)
+  expect learner.run_off_by(9.0) == :worse
+  expect learner.run_with([1.0, none, none, none, none]) == :partial
+  expect learner.run_off_by(9.0) == :retreated
+  expect learner.commands == zeros
+}
+
+test "after a retreat, the best commands are scored afresh" {
+  var learner = Learner(level, usual)
+  expect [1.0, 8.0, 8.0, 8.0, 6.0].map(error => learner.run_off_by(error))
+    == [:baseline, :worse, :retreated, :baseline, :improved]
+}
+
+test "a place that the best run missed is still watched" {
+  var learner = Learner(level, usual)
+  _ = learner.run_off_by(2.0)
+  expect learner.run_with([1.0, 1.0, none, 1.0, 1.0]) == :improved
+  expect learner.run_with([0.5, 0.5, 9.0, 0.5, 0.5]) == :worse
+}
+
+test "a place that the first run missed is watched once it has been measured" {
+  var learner = Learner(level, usual)
+  _ = learner.run_with([1.0, none, none, none, none])
+  expect learner.run_with([none, 1.0, 1.0, 1.0, 1.0]) == :partial
+  expect learner.run_with([none, 9.0, 9.0, 9.0, 9.0]) == :worse
+}
+
+test "the caller can retreat, even before the first run" {
+  var learner = Learner(level, usual)
+  learner.retreat()
+  _ = learner.run_off_by(4.0)
+  expect learner.commands == ones
+  learner.retreat()
+  expect learner.commands == zeros and learner.tuning.gain == 0.125
+}
+
+test "retuning keeps what was learned, and a bad tuning is refused" {
+  var learner = Learner(level, usual)
+  _ = learner.run_off_by(2.0)
+  expect learner.retune(Tuning { ..usual, gain: 9.0, patience: 0 }) fails :bad_patience
+  learner.retune(Tuning { ..usual, gain: 2.0 })
+  expect learner.run_off_by(1.0) == :improved
+  expect learner.best_commands == ones and learner.commands == [3.0; 5]
 }

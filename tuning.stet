@@ -17,6 +17,8 @@ pub data Tuning {
   // To become the best, a run has to measure this fraction of the samples that the best is scored
   // on.
   min_coverage: F64 = 0.8,
+  // How many worse runs in a row it takes to retreat.
+  patience: Int = 2,
 }
 
 pub type TuningError =
@@ -26,6 +28,7 @@ pub type TuningError =
   | bad_tolerance
   | bad_error_floor
   | bad_min_coverage
+  | bad_patience
 
 TuningError is Shown {
   fn text(self) -> Text {
@@ -36,6 +39,7 @@ TuningError is Shown {
       :bad_tolerance => "tolerance must be from 0 to {max_magnitude}"
       :bad_error_floor => "error_floor must be from 0 to {max_magnitude}"
       :bad_min_coverage => "min_coverage must be from 0 to 1"
+      :bad_patience => "patience must be at least 1"
     }
   }
 }
@@ -50,6 +54,7 @@ pub fn Tuning.check(self, length: Size) fails TuningError {
   if not (0.0 <= @tolerance <= max_magnitude) { fail :bad_tolerance }
   if not (0.0 <= @error_floor <= max_magnitude) { fail :bad_error_floor }
   if not (0.0 <= @min_coverage <= 1.0) { fail :bad_min_coverage }
+  if @patience < 1 { fail :bad_patience }
 }
 
 pub spec fn Tuning.is_valid(self, length: Int) -> Bool {
@@ -59,4 +64,5 @@ pub spec fn Tuning.is_valid(self, length: Int) -> Bool {
     and 0.0 <= @tolerance <= 1e100
     and 0.0 <= @error_floor <= 1e100
     and 0.0 <= @min_coverage <= 1.0
+    and @patience >= 1
 }

@@ -15,4 +15,5 @@ test "a setting that's out of range is refused by name" {
   expect Tuning { ..usual, tolerance: each(-0.1, F64.nan()) }.check(4) fails :bad_tolerance
   expect Tuning { ..usual, error_floor: each(-0.1, F64.nan()) }.check(4) fails :bad_error_floor
   expect Tuning { ..usual, min_coverage: each(-0.1, 1.1) }.check(4) fails :bad_min_coverage
+  expect Tuning { ..usual, patience: 0 }.check(4) fails :bad_patience
 }
