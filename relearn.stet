@@ -5,6 +5,7 @@ pub module
 
 import ./correction { corrected }
 import ./errors { errors_of, is_valid_trace, with_gaps_filled }
+import ./findings { finding_of }
 import ./scoring { judge, root_mean_square }
 import ./task
 import ./tuning
@@ -12,6 +13,7 @@ import ./tuning
 pub type Task = task.Task
 pub type Stretch = task.Stretch
 pub type Tuning = tuning.Tuning
+pub type Finding = findings.Finding
 pub type TaskError = task.TaskError
 pub type TuningError = tuning.TuningError
 pub type TraceError = errors.TraceError
@@ -51,9 +53,12 @@ pub type Learner {
   // The best run's errors. Its gaps are filled from other runs, since otherwise the commands could
   // go wrong there unnoticed.
   errors_to_beat: List<F64?>,
+  // The errors of the latest completed runs, oldest first.
+  history: List<List<F64?>> = [],
 }
   claim @task.is_valid() and @tuning.is_valid(@task.target.size)
   claim @errors_to_beat.size == @task.target.size
+  claim every past in @history { past.size == @task.target.size }
   claim @task.allows(@commands) and @task.allows(@best_commands)
   claim every method { identical(@task, old @task) }
 
@@ -103,6 +108,8 @@ pub fn Learner.record(edit self, run: Run) -> Outcome fails TraceError {
   :completed(measured) = run else return :ignored
   run_errors = errors_of(@task.target, measured)
   @last_error = root_mean_square(run_errors)
+  @history.push(run_errors)
+  @history.remove_range(0, max(0, @history.size - @tuning.report_runs))
 
   // If the best commands do worse than they did, it's the machine that has changed. Holding runs to
   // the old score would make every one of them worse from then on.
@@ -177,4 +184,12 @@ pub fn Learner.retune(edit self, tuning: Tuning) fails TuningError {
 
   tuning.check(@task.target.size)
   @tuning = tuning
+}
+
+// Says for each sample of the target whether its error repeats or is noise.
+pub fn Learner.report(self) -> List<Finding> {
+  claim result.size == @task.target.size
+
+  runs = @history.last_items(@tuning.report_runs)
+  List.filled_by(@task.target.size, at => finding_of(runs.filter_map(past => past[at])))
 }

@@ -116,3 +116,26 @@ test "retuning keeps what was learned, and a bad tuning is refused" {
   expect learner.run_off_by(1.0) == :improved
   expect learner.best_commands == ones and learner.commands == [3.0; 5]
 }
+
+test "the report tells repeating errors from noise, and doesn't take a gap for a zero" {
+  var learner = Learner(level, usual)
+  expect learner.report() == [:unknown, :unknown, :unknown, :unknown, :unknown]
+  for run in 0..8 {
+    flipping = if run % 2 == 0 { 0.5 } else { -0.5 }
+    five_times: F64? = if run < 5 { -3.0 } else { none }
+    four_times: F64? = if run < 4 { -3.0 } else { none }
+    _ = learner.run_with([2.0, flipping, five_times, four_times, none])
+    _ = learner.record(:aborted)
+  }
+
+  expect learner.report() == [:repeating(2.0), :noise(0.5), :repeating(-3.0), :unknown, :unknown]
+}
+
+test "the report covers only the latest runs, and older ones are forgotten" {
+  var learner = Learner(level, usual)
+  for _ in 0..20 { _ = learner.run_off_by(2.0) }
+  for _ in 0..5 { _ = learner.run_off_by(-1.0) }
+  expect learner.report()[0] == :noise(1.0) and learner.history.size == 8
+  learner.retune(Tuning { ..usual, report_runs: 5 })
+  expect learner.report()[0] == :repeating(-1.0)
+}

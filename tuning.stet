@@ -1,5 +1,6 @@
 // The settings that say how to learn.
 
+import ./findings { min_measurements }
 import ./task { is_usable, max_magnitude }
 
 pub data Tuning {
@@ -19,6 +20,8 @@ pub data Tuning {
   min_coverage: F64 = 0.8,
   // How many worse runs in a row it takes to retreat.
   patience: Int = 2,
+  // How many of the latest completed runs the report covers.
+  report_runs: Int = 8,
 }
 
 pub type TuningError =
@@ -29,6 +32,7 @@ pub type TuningError =
   | bad_error_floor
   | bad_min_coverage
   | bad_patience
+  | bad_report_runs
 
 TuningError is Shown {
   fn text(self) -> Text {
@@ -40,6 +44,7 @@ TuningError is Shown {
       :bad_error_floor => "error_floor must be from 0 to {max_magnitude}"
       :bad_min_coverage => "min_coverage must be from 0 to 1"
       :bad_patience => "patience must be at least 1"
+      :bad_report_runs => "report_runs must be at least {min_measurements}"
     }
   }
 }
@@ -55,6 +60,7 @@ pub fn Tuning.check(self, length: Size) fails TuningError {
   if not (0.0 <= @error_floor <= max_magnitude) { fail :bad_error_floor }
   if not (0.0 <= @min_coverage <= 1.0) { fail :bad_min_coverage }
   if @patience < 1 { fail :bad_patience }
+  if @report_runs < min_measurements { fail :bad_report_runs }
 }
 
 pub spec fn Tuning.is_valid(self, length: Int) -> Bool {
@@ -65,4 +71,5 @@ pub spec fn Tuning.is_valid(self, length: Int) -> Bool {
     and 0.0 <= @error_floor <= 1e100
     and 0.0 <= @min_coverage <= 1.0
     and @patience >= 1
+    and @report_runs >= 5
 }

@@ -16,4 +16,5 @@ test "a setting that's out of range is refused by name" {
   expect Tuning { ..usual, error_floor: each(-0.1, F64.nan()) }.check(4) fails :bad_error_floor
   expect Tuning { ..usual, min_coverage: each(-0.1, 1.1) }.check(4) fails :bad_min_coverage
   expect Tuning { ..usual, patience: 0 }.check(4) fails :bad_patience
+  expect Tuning { ..usual, report_runs: 4 }.check(4) fails :bad_report_runs
 }
