@@ -1,0 +1,176 @@
+// Runs the package in a loop with simulated machines.
+
+import math { tau }
+import random
+import relearn { Learner, Outcome, Stretch, Task, Tuning }
+
+const length = 200
+
+// A machine that follows its commands late and gradually, from a state of rest.
+data Machine {
+  response: F64 = 1.0,
+  delay: Int = 3,
+  lag: F64 = 0.5,
+  offset: F64 = 0.0,
+  noise: F64 = 0.0,
+  gap_chance: F64 = 0.0,
+}
+
+fn Machine.run(self, commands: [F64], edit rng: random.Rng) -> List<F64?> {
+  var trace = List<F64?>(), state = 0.0
+  for at in 0..commands.size {
+    if at >= @delay {
+      state = @lag * state + (1.0 - @lag) * @response * commands[at - @delay]
+    }
+
+    reading = state + @offset * hump(at) + @noise * rng.normal()
+    trace.push(if rng.chance(@gap_chance) { none } else { reading })
+  }
+
+  trace
+}
+
+// This rises smoothly from 0 to 1 and back, after a rest that's longer than any delay here.
+fn hump(at: Int) -> F64 {
+  if at < 20 { 0.0 } else { (1.0 - (tau * F64(at - 20) / F64(length - 20)).cos()) / 2.0 }
+}
+
+fn hump_task() -> Task {
+  Task {
+    target: List.filled_by(length, hump),
+    first_commands: List.filled(length, 0.0),
+    low: -5.0,
+    high: 5.0,
+  }
+}
+
+fn practice(edit learner: Learner, machine: Machine, runs: Int) -> List<Outcome> {
+  var rng = random.new(7), outcomes = List<Outcome>()
+  for _ in 0..runs {
+    outcomes.push(learner.record(:completed(machine.run(learner.commands, edit rng))))
+  }
+
+  outcomes
+}
+
+// The largest miss in a stretch of the trace, without the sensor's noise or gaps.
+fn worst_miss(commands: [F64], machine: Machine, start: Int = 0, end: Int = length) -> F64 {
+  var rng = random.new(0), worst = 0.0
+  trace = Machine { ..machine, noise: 0.0, gap_chance: 0.0 }.run(commands, edit rng)
+  for at in start..end {
+    worst = max(worst, (hump(at) - (trace[at] else panic("no gaps"))).abs())
+  }
+
+  worst
+}
+
+test "a machine that heats or cools learns its trace, and every run is better" {
+  response = each(2.0, -2.0)
+  machine = Machine { response }
+  var learner = Learner(hump_task(), Tuning { gain: 0.5 / response, delay: 3 })
+  expect practice(edit learner, machine, 20)[1..].all(outcome => outcome == :improved)
+  expect worst_miss(learner.commands, machine) < 0.001
+}
+
+test "it learns through noise and gaps" {
+  machine = Machine { noise: 0.02, gap_chance: each(0.1, 0.6) }
+  var learner = Learner(hump_task(), Tuning { gain: 0.5, delay: 3, smoothing: 8 })
+  _ = practice(edit learner, machine, 20)
+  expect worst_miss(learner.commands, machine) < 0.03
+}
+
+test "a gain that's far too high is lowered until the runs converge" {
+  var learner = Learner(hump_task(), Tuning { gain: each(3.0, 6.0, 10.0), delay: 3 })
+  _ = practice(edit learner, Machine {}, 30)
+  expect learner.tuning.gain <= 2.0
+  expect worst_miss(learner.best_commands, Machine {}) < 0.01
+}
+
+// At twice the ideal gain, each correction overshoots by as much as it mends. The runs then get
+// neither worse nor much better, so nothing lowers the gain again.
+test "a gain that's halved to twice the ideal swings, but does no worse than the first run" {
+  var learner = Learner(hump_task(), Tuning { gain: 8.0, delay: 3 })
+  _ = practice(edit learner, Machine {}, 30)
+  expect learner.tuning.gain == 2.0
+  expect worst_miss(learner.commands, Machine {}) < 1.0
+}
+
+test "a gain of the wrong sign never displaces the first commands" {
+  var learner = Learner(hump_task(), Tuning { gain: -0.5, delay: 3 })
+  expect practice(edit learner, Machine {}, 50).has(:retreated)
+  expect learner.best_commands == learner.task.first_commands
+}
+
+test "a wrong delay doesn't let the errors run away" {
+  var learner = Learner(hump_task(), Tuning { gain: 0.8, delay: 12 })
+  expect practice(edit learner, Machine {}, 300).has(:retreated)
+  expect worst_miss(learner.commands, Machine {}) < 0.1
+}
+
+test "it learns again after the machine has changed" {
+  var learner = Learner(hump_task(), Tuning { gain: 0.5, delay: 3 })
+  _ = practice(edit learner, Machine {}, 15)
+  worn = Machine { offset: -0.3 }
+  expect practice(edit learner, worn, 30).count(outcome => outcome == :retreated) == 1
+  expect worst_miss(learner.commands, worn) < 0.001
+}
+
+test "a stretch that's locked or out of reach doesn't spoil the trace beside it" {
+  machine = Machine { lag: 0.0 }
+  locked = Task { ..hump_task(), locked: [Stretch { start: 67, end: 147 }] }
+  task = each(locked, Task { ..hump_task(), high: 0.7 })
+  var learner = Learner(task, Tuning { gain: 0.5, delay: 3, smoothing: 4 })
+  expect not practice(edit learner, machine, 200).has(:retreated)
+  expect worst_miss(learner.commands, machine, end: 70) < 0.002
+  expect worst_miss(learner.commands, machine, start: 150) < 0.002
+}
+
+test "the report picks out the stretch that learning can't mend" {
+  task = Task { ..hump_task(), locked: [Stretch { start: 97, end: 117 }] }
+  var learner = Learner(task, Tuning { gain: 0.5, delay: 3, smoothing: 2 })
+  _ = practice(edit learner, Machine { lag: 0.0, noise: 0.02 }, 25)
+  report = learner.report()
+  expect report[100..120].all(finding => finding is :repeating(error) and error > 0.9)
+  expect report.count(finding => finding is :noise(size) and size < 0.06) >= 165
+}
+
+test "a daily curve is learned across midnight" {
+  target = List.filled_by(24, hour => 2.0 + (tau * F64(hour) / 24.0).cos())
+  task = Task { target, first_commands: List.filled(24, 0.0), low: 0.0, high: 9.0, wraps: true }
+  smoothing = each(0, 1)
+  var learner = Learner(task, Tuning { gain: 0.4, delay: 2, smoothing })
+  var yesterday = learner.commands
+  for _ in 0..40 {
+    two_days = yesterday + learner.commands
+    yesterday = learner.commands
+    _ = learner.record(:completed(two_days[22..46].map(command => some(command))))
+  }
+
+  // Smoothing hides a ripple from one hour to the next, so that's all that may be left.
+  miss = List.filled_by(24, hour => target[hour] - yesterday[(hour + 22) % 24])
+  for hour in 0..24 {
+    expect (miss[(hour + 23) % 24] + 2.0 * miss[hour] + miss[(hour + 1) % 24]).abs() / 4.0 < 0.001
+  }
+
+  if smoothing == 0 { expect learner.last_error is some(error) and error < 0.001 }
+}
+
+test "the largest numbers that are accepted overflow nothing" {
+  huge = each(1e100, -1e100)
+  task = Task {
+    target: List.filled(length, huge),
+    first_commands: List.filled(length, 0.0),
+    low: -1e100,
+    high: 1e100,
+  }
+
+  tuning = Tuning { gain: each(1e100, -1e100), delay: 0, smoothing: length, tolerance: 1e100 }
+  var learner = Learner(task, tuning)
+  for _ in 0..5 {
+    _ = learner.record(:completed(List.filled(length, some(-huge))))
+  }
+
+  expect learner.last_error is some(error) and error.is_near(2e100, 1e90)
+  expect learner.commands.all(command => command.abs() == 1e100)
+  expect learner.report().all(finding => finding == :repeating(2.0 * huge))
+}
