@@ -1,0 +1,36 @@
+// A million samples, smoothed over a tenth of them, have to be learned in reasonable time.
+
+import relearn { Learner, Stretch, Task, Tuning }
+
+const length = 1_000_000
+const delay = 1000
+
+fn main() {
+  task = Task {
+    target: List.filled(length, 8.0),
+    first_commands: List.filled(length, 0.0),
+    low: 0.0,
+    high: 10.0,
+    locked: [Stretch { start: 0, end: 10 }],
+    wraps: true,
+  }
+
+  var learner = Learner(task, Tuning { gain: 0.5, delay, smoothing: length / 10 })
+  for run in 0..10 {
+    measured = List.filled_by(length, at => {
+      is_missing = (at + run) % 10 == 0
+      if is_missing { none } else { some(learner.commands[(at - delay).floor_mod(length)]) }
+    })
+
+    outcome = learner.record(:completed(measured))
+    if outcome is not :baseline | :improved { panic("run {run} was {outcome.name}") }
+  }
+
+  // Ten runs each halve the error, gaps or not.
+  if learner.commands[..10].any(command => command != 0.0) { panic("a locked command changed") }
+  if learner.commands[10..].any(command => command != 8.0 - 8.0 / 1024.0) {
+    panic("it didn't learn")
+  }
+
+  if learner.report().any(finding => finding is not :repeating(_)) { panic("the report is wrong") }
+}
