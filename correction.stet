@@ -47,11 +47,11 @@ fn is_pinned(task: Task, command: F64, gain: F64, error: F64?) -> Bool {
 }
 
 fn within_limits(task: Task, command: F64) -> F64 {
-  // NaN would pass through the clamp. Inputs are held to max_magnitude so that it can't arise.
-  require not command.is_nan()
   proved require task.low <= task.high
 
   claim task.low <= result <= task.high
 
+  // NaN would pass through the clamp and reach the machine.
+  if command.is_nan() { panic("inputs within max_magnitude can't overflow") }
   command.clamp(task.low, task.high)
 }

@@ -30,7 +30,7 @@ pub fn finding_of(errors: [F64]) -> Finding {
   // For noise, the lead has a standard deviation of the square root of the count. It takes more
   // than two of those to count as repeating.
   lead = errors.count(error => error > 0.0) - errors.count(error => error < 0.0)
-  if lead * lead > 4 * errors.size {
+  if i128(lead) * lead > 4 * errors.size {
     :repeating(median(errors))
   } else {
     :noise(median(errors.map(error => error.abs())))

@@ -3,6 +3,9 @@
 
 pub module
 
+// A panic would stop the machine that the caller is running.
+must only panic explicitly
+
 import ./correction { corrected }
 import ./errors { errors_of, is_valid_trace, with_gaps_filled }
 import ./findings { finding_of }

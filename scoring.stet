@@ -36,5 +36,7 @@ fn known_count(errors: [F64?]) -> Int { errors.count(error => error is not none)
 
 // Keeps the errors at the positions that the other run measured.
 fn where_known(errors: [F64?], other: [F64?]) -> List<F64?> {
+  proved require errors.size == other.size
+
   List.filled_by(errors.size, at => if other[at] is none { none } else { errors[at] })
 }

@@ -46,7 +46,7 @@ TaskError is Shown {
 // This is false for NaN and the infinities too.
 pub fn is_usable(number: F64) -> Bool { -max_magnitude <= number <= max_magnitude }
 
-pub fn Task.check(self) fails TaskError {
+internal fn Task.check(self) fails TaskError {
   claim succeeds == @is_valid()
 
   length = @target.size
@@ -73,7 +73,7 @@ pub spec fn Task.is_valid(self) -> Bool {
 }
 
 // Says for each command whether it's locked.
-pub fn Task.locks(self) -> List<Bool> {
+internal fn Task.locks(self) -> List<Bool> {
   proved require @is_valid()
 
   claim result.size == @target.size

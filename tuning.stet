@@ -50,7 +50,7 @@ TuningError is Shown {
 }
 
 // Checks the settings for a task of the given length.
-pub fn Tuning.check(self, length: Size) fails TuningError {
+internal fn Tuning.check(self, length: Size) fails TuningError {
   claim succeeds == @is_valid(length)
 
   if not is_usable(@gain) { fail :bad_gain }
