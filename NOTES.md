@@ -11,3 +11,16 @@
 4. An aborted run teaches nothing.
 5. When runs get worse, I get the best recorded sequence back exactly, with a lower gain.
 6. Input that's refused changes nothing.
+
+## Other rules
+- Smoothing uses triangular weights, such as 1 2 3 2 1, shared among the samples that were measured.
+- A command whose sample is missing is corrected from its neighbors within the smoothing, and stays as it is if they're missing too.
+- A command that's locked, or is at a limit that its own error pushes against, stays as it is, and its error isn't spread to its neighbors.
+- Unless the task wraps, the last `delay` commands never change, and the first `delay` errors correct nothing.
+- Errors that can't be corrected still count in a run's score and in the report.
+- A run is compared with the best by root mean square error, over the samples that both have. A tie keeps the older best. So a run can be `:improved` though its `last_error` is higher.
+- Where a new best run has a gap, it's scored by the error that the previous best had there. A sample that no best run has measured takes the first error that's learned from there.
+- A partial or aborted run doesn't break a row of worse runs.
+- Nothing is learned from a worse run, but the report includes it. A retreat doesn't clear the report.
+- An error repeats if, of n measurements, one side of the target leads the other by more than 2√n. An error of exactly zero is on neither side.
+- First commands that are outside the limits are refused, and not clamped.
