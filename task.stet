@@ -80,14 +80,7 @@ internal fn Task.locks(self) -> List<Bool> {
   claim every at, is_locked in result { is_locked == @is_locked(at) }
 
   var locks = List.filled(@target.size, false)
-  for done, stretch in @locked {
-    invariant locks.size == @target.size
-    invariant every at, is_locked in locks {
-      is_locked == any earlier in @locked[..done] { earlier.start <= at < earlier.end }
-    }
-
-    locks[stretch.start..stretch.end].fill(true)
-  }
+  for stretch in @locked { locks[stretch.start..stretch.end].fill(true) }
 
   locks
 }
