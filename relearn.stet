@@ -52,7 +52,7 @@ pub type Learner {
   // The root mean square error of the last completed run, over the samples that it measured.
   pub readonly last_error: F64? = none,
   // How many runs in a row have been worse than the best, not counting partial or aborted ones.
-  pub readonly worse_runs: Size = 0,
+  pub readonly worse_runs: Int = 0,
   // The best run's errors. Its gaps are filled from other runs, since otherwise the commands could
   // go wrong there unnoticed.
   errors_to_beat: List<F64?>,
@@ -139,7 +139,7 @@ pub fn Learner.record(edit self, run: Run) -> Outcome fails TraceError {
       @learn_from(run_errors)
       :partial
     }
-    :worse if @worse_runs + 1 < @tuning.patience => {
+    :worse if @worse_runs < @tuning.patience - 1 => {
       @worse_runs += 1
       :worse
     }
