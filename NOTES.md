@@ -21,6 +21,8 @@
 - A run is compared with the best by root mean square error, over the samples that both have. A tie keeps the older best. So a run can be `:improved` though its `last_error` is higher.
 - Where a new best run has a gap, it's scored by the error that the previous best had there. A sample that no best run has measured takes the first error that's learned from there.
 - A partial or aborted run doesn't break a row of worse runs.
+- Retuning doesn't break a row of worse runs either. If it lowers `patience` to their number or below, the next worse run causes a retreat.
 - Nothing is learned from a worse run, but the report includes it. A retreat doesn't clear the report.
+- Only the latest `report_runs` runs are kept, so after that's raised, the report grows by a run at a time.
 - An error repeats if, of n measurements, one side of the target leads the other by more than 2√n. An error of exactly zero is on neither side.
 - First commands that are outside the limits are refused, and not clamped.

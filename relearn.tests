@@ -139,3 +139,20 @@ test "the report covers only the latest runs, and older ones are forgotten" {
   learner.retune(Tuning { ..usual, report_runs: 5 })
   expect learner.report()[0] == :repeating(-1.0)
 }
+
+test "raising report_runs doesn't bring back runs that were forgotten" {
+  var learner = Learner(level, Tuning { ..usual, report_runs: 5 })
+  for _ in 0..3 { _ = learner.run_off_by(2.0) }
+  for _ in 0..5 { _ = learner.run_off_by(-1.0) }
+  learner.retune(Tuning { ..usual, report_runs: 8 })
+  expect learner.report()[0] == :repeating(-1.0)
+  for _ in 0..3 { _ = learner.run_off_by(2.0) }
+  expect learner.report()[0] == :noise(1.0)
+}
+
+test "if the patience is lowered to the worse runs so far, the next one causes a retreat" {
+  var learner = Learner(level, Tuning { ..usual, patience: 3 })
+  expect [2.0, 9.0, 9.0].map(error => learner.run_off_by(error)) == [:baseline, :worse, :worse]
+  learner.retune(Tuning { ..usual, patience: each(1, 2) })
+  expect learner.run_off_by(9.0) == :retreated
+}

@@ -1,8 +1,7 @@
 // Compares the package with a slow, plain version of the rules in README.md and NOTES.md.
 
+import random
 import relearn { Finding, Learner, Outcome, Stretch, Task, Tuning }
-
-const length = 5
 
 data Model {
   task: Task,
@@ -10,9 +9,12 @@ data Model {
   commands: List<F64>,
   best: List<F64>,
   best_errors: Map<Int, F64> = Map(),
+  last_error: F64? = none,
   worse_runs: Int = 0,
   runs: List<Map<Int, F64>> = [],
 }
+
+fn Model.length(self) -> Int { @task.target.size }
 
 fn Model.record(edit self, measured: [F64?]) -> Outcome {
   var errors = Map<Int, F64>()
@@ -21,6 +23,8 @@ fn Model.record(edit self, measured: [F64?]) -> Outcome {
   }
 
   @runs.push(errors)
+  while @runs.size > @tuning.report_runs { @runs.remove(0) }
+  @last_error = (errors.values().sum(error => error * error) / F64(errors.size)).sqrt()
   outcome = @outcome(errors)
   if outcome == :retreated {
     @retreat()
@@ -34,7 +38,7 @@ fn Model.record(edit self, measured: [F64?]) -> Outcome {
       if is_best or not @best_errors.has(at) { @best_errors[at] = error }
     }
 
-    @commands = List.filled_by(length, at => @next_command(at, errors))
+    @commands = List.filled_by(@length(), at => @next_command(at, errors))
   }
 
   outcome
@@ -60,7 +64,7 @@ fn Model.outcome(self, errors: Map<Int, F64>) -> Outcome {
   score = (squares / count).sqrt()
   if score > (best_squares / count).sqrt() * (1.0 + @tuning.tolerance)
       and score > @tuning.error_floor {
-    return if @worse_runs + 1 == @tuning.patience { :retreated } else { :worse }
+    return if @worse_runs + 1 >= @tuning.patience { :retreated } else { :worse }
   }
 
   if count / F64(@best_errors.size) < @tuning.min_coverage { return :partial }
@@ -70,8 +74,8 @@ fn Model.outcome(self, errors: Map<Int, F64>) -> Outcome {
 // Returns the sample that a command shows in, unless the command can't be changed.
 fn Model.sample_of(self, at: Int, errors: Map<Int, F64>) -> Int? {
   if @task.locked.any(stretch => stretch.start <= at < stretch.end) { return none }
-  if at + @tuning.delay >= length and not @task.wraps { return none }
-  sample = (at + @tuning.delay) % length
+  if at + @tuning.delay >= @length() and not @task.wraps { return none }
+  sample = (at + @tuning.delay) % @length()
   if errors.get(sample) is some(error) {
     if @commands[at] >= @task.high and error * @tuning.gain > 0.0 { return none }
     if @commands[at] <= @task.low and error * @tuning.gain < 0.0 { return none }
@@ -84,8 +88,8 @@ fn Model.next_command(self, at: Int, errors: Map<Int, F64>) -> F64 {
   if @sample_of(at, errors) is none { return @commands[at] }
   var total = 0.0, total_weight = 0.0
   for near in at - @tuning.smoothing..=at + @tuning.smoothing {
-    if not @task.wraps and not (0 <= near < length) { continue }
-    sample = @sample_of(near.floor_mod(length), errors) else continue
+    if not @task.wraps and not (0 <= near < @length()) { continue }
+    sample = @sample_of(near.floor_mod(@length()), errors) else continue
     error = errors.get(sample) else continue
     weight = F64(@tuning.smoothing + 1 - (near - at).abs())
     total += weight * error
@@ -110,46 +114,79 @@ fn middle(values: [F64]) -> F64 {
   left.sum() / F64(left.size)
 }
 
-type Position = Int where 0 <= it < length
+const longest = 5
+
+type Position = Int where 0 <= it < longest
 type Level = Int where -6 <= it <= 6
 type Patience = Int where 1 <= it <= 3
+type ReportRuns = Int where 5 <= it <= 9
 
 // The readings are whole numbers, so that sums don't round and the two have to agree exactly.
 data Reading { level: Level, is_missing: Bool, is_seen_anyway: Bool }
-type Step = run([Reading; 5]) | even_run(Level) | abort | retreat
+
+data Settings {
+  gain: Level,
+  delay: Position,
+  smoothing: Int where 0 <= it <= longest,
+  tolerance_quarters: Position,
+  error_floor: Position,
+  coverage_fifths: Int where 0 <= it <= 5,
+  patience: Patience,
+  report_runs: ReportRuns,
+}
+
+type Step =
+  | run([Reading; 5])
+  | even_run(Level)
+  | abort
+  | retreat
+  | retune(Settings)
+  | bad_run(Position)
+  | bad_retune(Settings)
 
 data Setup {
   target: [Level; 5],
   locked: List<(Position, Position)>,
   wraps: Bool,
-  gain: Level,
-  delay: Position,
-  smoothing: Position,
-  error_floor: Position,
-  patience: Patience,
+  settings: Settings,
 }
 
-fn model_of(setup: Setup) -> Model {
-  first_commands: List<F64> = [0.0, 1.0, -4.0, 5.0, 2.0]
+fn Settings.tuning(self, length: Int) -> Tuning {
+  Tuning {
+    gain: F64(@gain) / 4.0,
+    delay: @delay % length,
+    smoothing: min(@smoothing, length),
+    tolerance: F64(@tolerance_quarters) / 4.0,
+    error_floor: F64(@error_floor),
+    min_coverage: F64(@coverage_fifths) / 5.0,
+    patience: @patience,
+    report_runs: @report_runs,
+  }
+}
+
+fn model_of(setup: Setup, length: Int) -> Model {
+  first_commands = copy [0.0, 1.0, -4.0, 5.0, 2.0][..length]
   task = Task {
-    target: setup.target.map(level => F64(level)),
+    target: setup.target[..length].map(level => F64(level)),
     first_commands,
     low: -4.0,
     high: 5.0,
     locked: setup.locked.first_items(2)
-      .map(((a, b)) => Stretch { start: min(a, b), end: max(a, b) }),
+      .map(((a, b)) => Stretch { start: min(min(a, b), length), end: min(max(a, b), length) }),
     wraps: setup.wraps,
   }
 
-  tuning = Tuning {
-    gain: F64(setup.gain) / 4.0,
-    delay: setup.delay,
-    smoothing: setup.smoothing,
-    error_floor: F64(setup.error_floor),
-    patience: setup.patience,
+  Model {
+    task,
+    tuning: setup.settings.tuning(length),
+    commands: first_commands,
+    best: first_commands,
   }
+}
 
-  Model { task, tuning, commands: first_commands, best: first_commands }
+// One reading in four is missing, so that some runs have enough coverage and some don't.
+fn Reading.sample(self) -> F64? {
+  if @is_missing and not @is_seen_anyway { none } else { F64(@level) }
 }
 
 fn record_in_both(edit learner: Learner, edit model: Model, measured: [F64?]) {
@@ -160,30 +197,67 @@ fn record_in_both(edit learner: Learner, edit model: Model, measured: [F64?]) {
   }
 }
 
-// One reading in four is missing, so that some runs have enough coverage and some don't.
-fn Reading.sample(self) -> F64? {
-  if @is_missing and not @is_seen_anyway { none } else { F64(@level) }
+fn step_in_both(edit learner: Learner, edit model: Model, step: Step) {
+  length = model.length()
+  match step {
+    :run(readings) =>
+      record_in_both(edit learner, edit model, readings[..length].map(it => it.sample()))
+    :even_run(level) =>
+      record_in_both(edit learner, edit model, List.filled(length, some(F64(level))))
+    :abort => expect learner.record(:aborted) == :ignored
+    :retreat => {
+      learner.retreat()
+      model.retreat()
+    }
+    :retune(settings) => {
+      learner.retune(settings.tuning(length))
+      model.tuning = settings.tuning(length)
+    }
+    :bad_run(at) => {
+      var measured = List.filled(length, some(0.0))
+      measured[at % length] = F64.nan()
+      expect learner.record(:completed(measured)) fails :unusable_sample(_)
+    }
+    :bad_retune(settings) => {
+      tuning = Tuning { ..settings.tuning(length), report_runs: 4 }
+      expect learner.retune(tuning) fails :bad_report_runs
+    }
+  }
+
+  expect_agreement(learner, model)
+}
+
+fn expect_agreement(learner: Learner, model: Model) {
+  expect learner.commands == model.commands and learner.best_commands == model.best
+  expect learner.tuning == model.tuning
+  expect learner.last_error == model.last_error and learner.worse_runs == model.worse_runs
+  expect learner.report() == List.filled_by(model.length(), at => model.finding(at))
 }
 
 test "the learner agrees with a plain model" (setup: Setup, steps: List<Step>) {
-  var model = model_of(setup)
+  var model = model_of(setup, each(longest, 2, 1))
   var learner = Learner(model.task, model.tuning)
 
   // The steps are repeated, so that even a short list fills the report.
-  for step in steps.repeat(3) {
-    match step {
-      :run(readings) => record_in_both(edit learner, edit model, readings.map(it => it.sample()))
-      :even_run(level) =>
-        record_in_both(edit learner, edit model, List.filled(length, some(F64(level))))
-      :abort => expect learner.record(:aborted) == :ignored
-      :retreat => {
-        learner.retreat()
-        model.retreat()
-      }
+  for step in steps.repeat(3) { step_in_both(edit learner, edit model, step) }
+}
+
+// Generated lists are short and full of retreats, so they seldom hold a row of worse runs. Here
+// most steps are runs, and the settings change among them.
+test "it agrees over a long session" (setup: Setup, changes: List<Settings>, seed: u32) {
+  var model = model_of(setup, longest), rng = random.new(seed)
+  var learner = Learner(model.task, model.tuning)
+  for _ in 0..60 {
+    if rng.chance(0.15) and rng.choice(changes) is some(settings) {
+      step_in_both(edit learner, edit model, :retune(settings))
     }
 
-    expect learner.commands == model.commands and learner.best_commands == model.best
-    expect learner.tuning == model.tuning
-    expect learner.report() == List.filled_by(length, at => model.finding(at))
+    spread = 1 + rng.below(6)
+    measured = model.task.target.map(value => {
+      if rng.chance(0.2) { none } else { some(value + F64(rng.below(2 * spread) - spread)) }
+    })
+
+    record_in_both(edit learner, edit model, measured)
+    expect_agreement(learner, model)
   }
 }
