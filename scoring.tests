@@ -12,6 +12,11 @@ test "a run is better below the best, and worse beyond the tolerance" {
   expect judge(all_of(5.1), fours, usual) == :worse
 }
 
+test "errors too small to square count as no error" {
+  expect judge(all_of(1e-150), all_of(1e-151), usual) == :worse
+  expect judge(all_of(1e-163), all_of(1e-170), usual) == :similar
+}
+
 test "a run at or under the error floor is never worse" {
   tuning = Tuning { ..usual, error_floor: 8.0 }
   expect judge(all_of(8.0), fours, tuning) == :similar
