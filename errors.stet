@@ -22,6 +22,8 @@ pub fn errors_of(target: [F64], measured: [F64?]) -> List<F64?> fails TraceError
       and every at, error in result { (error is none) == (measured[at] is none) }
   }
 
+  claim if succeeds { identical(result, errors_in(target, measured)) }
+
   if measured.size != target.size { fail :wrong_sample_count(target.size) }
   for at, sample in measured {
     if sample is some(value) and not is_usable(value) { fail :unusable_sample(at) }
@@ -34,6 +36,8 @@ pub fn errors_of(target: [F64], measured: [F64?]) -> List<F64?> fails TraceError
 pub fn with_gaps_filled(errors: [F64?], others: [F64?]) -> List<F64?> {
   proved require errors.size == others.size
 
+  claim is_filled_from(result, errors, others)
+
   List.filled_by(errors.size, at => errors[at] else others[at])
 }
 
@@ -43,4 +47,19 @@ pub spec fn is_valid_trace(measured: [F64?], length: Int) -> Bool {
     and every sample in measured {
       if sample is some(value) { -1e100 <= value <= 1e100 }
     }
+}
+
+pub spec fn errors_in(target: [F64], measured: [F64?]) -> [F64?] {
+  claim result.size == target.size
+
+  range_list(0, target.size).map(at => {
+    if at < measured.size and measured[at] is some(value) { some(target[at] - value) } else { none }
+  })
+}
+
+// Whether each error is the preferred one, or the fallback where that's missing.
+pub spec fn is_filled_from(errors: [F64?], preferred: [F64?], fallback: [F64?]) -> Bool {
+  errors.size == preferred.size and errors.size == fallback.size and every at, error in errors {
+    identical(error, if preferred[at] is none { fallback[at] } else { preferred[at] })
+  }
 }

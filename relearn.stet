@@ -7,9 +7,9 @@ pub module
 must only panic explicitly
 
 import ./correction { corrected }
-import ./errors { errors_of, is_valid_trace, with_gaps_filled }
+import ./errors { errors_in, errors_of, is_filled_from, is_valid_trace, with_gaps_filled }
 import ./findings { finding_of }
-import ./scoring { judge, root_mean_square }
+import ./scoring { is_nowhere_further, judge, root_mean_square, typical_size, verdict_on }
 import ./task
 import ./tuning
 
@@ -60,6 +60,7 @@ pub type Learner {
   history: List<List<F64?>> = [],
 }
   claim @task.is_valid() and @tuning.is_valid(@task.target.size)
+  claim @worse_runs >= 0
   claim @errors_to_beat.size == @task.target.size
   claim every past in @history { past.size == @task.target.size }
   claim @task.allows(@commands) and @task.allows(@best_commands)
@@ -72,6 +73,14 @@ pub fn Learner.new(take task: Task, tuning: Tuning) -> Learner fails TaskError |
       and identical(result.tuning, tuning)
       and identical(result.commands, (old task).first_commands)
       and identical(result.best_commands, (old task).first_commands)
+  }
+
+  // Before the first run, nothing counts as measured.
+  claim if succeeds {
+    result.errors_to_beat.all(error => error is none)
+      and result.history.is_empty()
+      and result.last_error is none
+      and result.worse_runs == 0
   }
 
   task.check()
@@ -106,6 +115,21 @@ pub fn Learner.record(edit self, run: Run) -> Outcome fails TraceError {
     identical(@commands, old @commands)
       and @worse_runs == old @worse_runs + 1
       and @worse_runs < @tuning.patience
+  }
+
+  claim if succeeds and run is :completed(trace) {
+    result == (old self).outcome_of(errors_in(@task.target, trace))
+      and @has_scored(old self, errors_in(@task.target, trace), result)
+  }
+
+  // The best sequence never gives way to a run that was nowhere closer to the target, and a run
+  // that was nowhere further off never counts toward a retreat.
+  claim if succeeds and run is :completed(trace) {
+    spec missed_by = errors_in(@task.target, trace)
+    (if is_nowhere_further(old @errors_to_beat, missed_by) { result != :improved })
+      and if is_nowhere_further(missed_by, old @errors_to_beat) {
+        result is not :worse | :retreated
+      }
   }
 
   :completed(measured) = run else return :ignored
@@ -150,6 +174,37 @@ pub fn Learner.record(edit self, run: Run) -> Outcome fails TraceError {
   }
 }
 
+// The outcome that a completed run has earned.
+spec fn Learner.outcome_of(self, run_errors: [F64?]) -> Outcome {
+  if @commands == @best_commands { return :baseline }
+  match verdict_on(run_errors, @errors_to_beat, @tuning) {
+    :better => :improved
+    :similar => :steady
+    :partial => :partial
+    :worse => if @worse_runs + 1 >= @tuning.patience { :retreated } else { :worse }
+  }
+}
+
+// What a completed run leaves for later ones to be judged by. Only a run of the best commands
+// replaces an error to beat, and a gap never does.
+spec fn Learner.has_scored(self, before: Learner, run_errors: [F64?], outcome: Outcome) -> Bool {
+  is_score_kept = match outcome {
+    :baseline | :improved => is_filled_from(@errors_to_beat, run_errors, before.errors_to_beat)
+    :steady | :partial => is_filled_from(@errors_to_beat, before.errors_to_beat, run_errors)
+    :worse | :retreated | :ignored => identical(@errors_to_beat, before.errors_to_beat)
+  }
+
+  worse_runs = match outcome {
+    :baseline | :improved | :steady | :retreated => 0
+    :partial | :ignored => before.worse_runs
+    :worse => before.worse_runs + 1
+  }
+
+  is_score_kept
+    and @worse_runs == worse_runs
+    and identical(@last_error, some(typical_size(run_errors.filter_map(error => error))))
+}
+
 fn Learner.score_best(edit self, run_errors: [F64?]) {
   proved require run_errors.size == @task.target.size
 
@@ -168,6 +223,7 @@ fn Learner.learn_from(edit self, run_errors: [F64?]) {
 // yourself if the commands are why a run was aborted, since an aborted run leaves them in place.
 pub fn Learner.retreat(edit self) {
   claim @has_retreated_from(old self)
+  claim identical(self, Learner { ..old self, commands: @commands, tuning: @tuning, worse_runs: 0 })
 
   @commands = @best_commands
   @tuning.gain /= 2.0
