@@ -252,3 +252,8 @@ pub fn Learner.report(self) -> List<Finding> {
   runs = @history.last_items(@tuning.report_runs)
   List.filled_by(@task.target.size, at => finding_of(runs.filter_map(past => past[at])))
 }
+
+// For proved.stet, which can't name a private field.
+internal spec fn Learner.has_to_beat(self, run_errors: [F64?]) -> Bool {
+  identical(@errors_to_beat, run_errors)
+}

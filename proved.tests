@@ -1,0 +1,7 @@
+import ./relearn { Task, Tuning }
+
+test "the law about worse runs applies to a real session" {
+  task = Task { target: [1.0, 1.0], first_commands: [0.0, 0.0], low: -9.0, high: 9.0 }
+  learner = Learner(task, Tuning { gain: 0.5, delay: 0 })
+  expect worse_runs_bring_back_the_best(learner, [0.0, 0.0], [[5.0, none], [none, -5.0]])
+}
