@@ -25,5 +25,5 @@
 - Retuning doesn't break a row of worse runs either. If it lowers `patience` to their number or below, the next worse run causes a retreat.
 - Nothing is learned from a worse run, but the report includes it. A retreat doesn't clear the report.
 - Only the latest `report_runs` runs are kept, so after that's raised, the report grows by a run at a time.
-- An error repeats if, of n measurements, one side of the target leads the other by more than 2√n. An error of exactly zero is on neither side.
+- An error repeats if, of n measurements, one side of the target leads the other by more than 2√n. An error of exactly zero is on neither side. So over 19 runs or more, an error that's often exactly zero can repeat with a median of zero.
 - First commands that are outside the limits are refused, and not clamped.

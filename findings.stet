@@ -6,7 +6,7 @@ pub const min_measurements = 5
 // What the recent runs show at one sample.
 pub type Finding =
   // The error keeps to one side of the target. This holds its median, which is positive if the
-  // measurement is too low.
+  // measurement is too low. It's zero if most runs hit the target exactly.
   | repeating(F64)
   // The error favors neither side. This holds its median size.
   | noise(F64)
@@ -19,10 +19,17 @@ pub type Finding =
 // shrinking for noise, since it differs so much from run to run.
 pub fn finding_of(errors: [F64]) -> Finding {
   claim (result is :unknown) == (errors.size < 5)
+  claim (result is :repeating(_)) == (errors.size >= 5 and favors_one_side(errors))
 
   // An error that's on the same side in every run is never dismissed as noise.
   claim if errors.all(error => error > 0.0) or errors.all(error => error < 0.0) {
     result is not :noise(_)
+  }
+
+  // Nor is it ever put on the wrong side.
+  claim if result is :repeating(typical) {
+    (if errors.all(error => error > 0.0) { typical > 0.0 })
+      and if errors.all(error => error < 0.0) { typical < 0.0 }
   }
 
   if errors.size < min_measurements { return :unknown }
@@ -37,9 +44,37 @@ pub fn finding_of(errors: [F64]) -> Finding {
   }
 }
 
+// Whether one side of the target leads the other by more than twice the square root of the count.
+spec fn favors_one_side(errors: [F64]) -> Bool {
+  too_low = errors.count(error => error > 0.0)
+  too_high = errors.count(error => error < 0.0)
+  (too_low - too_high) * (too_low - too_high) > 4 * errors.size
+}
+
 fn median(values: [F64]) -> F64 {
   require values.size > 0
 
+  claim if values.all(value => value > 0.0) { result > 0.0 }
+  claim if values.all(value => value < 0.0) { result < 0.0 }
+
   sorted = values.sorted()
+  proof midpoint_keeps_sign(sorted[(sorted.size - 1) / 2], sorted[sorted.size / 2])
   (sorted[(sorted.size - 1) / 2] + sorted[sorted.size / 2]) / 2.0
+}
+
+// Even the smallest F64, which is 5e-324, doesn't round to zero here.
+proof fn midpoint_keeps_sign(a: F64, b: F64) {
+  claim if a > 0.0 and b > 0.0 { (a + b) / 2.0 > 0.0 } by {
+    prove a >= 5e-324 and b >= 5e-324
+    prove a + b >= a + 5e-324
+    prove a + 5e-324 >= 5e-324 + 5e-324
+    prove (a + b) / 2.0 >= 1e-323 / 2.0
+  }
+
+  claim if a < 0.0 and b < 0.0 { (a + b) / 2.0 < 0.0 } by {
+    prove a <= -5e-324 and b <= -5e-324
+    prove a + b <= a + -5e-324
+    prove a + -5e-324 <= -5e-324 + -5e-324
+    prove (a + b) / 2.0 <= -1e-323 / 2.0
+  }
 }

@@ -14,6 +14,18 @@ expect finding_of([3.0, 3.0, 3.0, 3.0]) == :unknown
 expect finding_of([3.0, 3.0, -3.0, 3.0, 3.0]) == :noise(3.0)
 expect finding_of([0.0; 8]) == :noise(0.0)
 
+test "an error can repeat with a median of zero, but only over 19 runs or more" {
+  expect finding_of(List.filled(10, 0.0) + List.filled(9, 1.0)) == :repeating(0.0)
+  count = each(5..19)
+  for low in 0..=count {
+    for high in 0..=count - low {
+      errors =
+        List.filled(low, 1.0) + List.filled(high, -1.0) + List.filled(count - low - high, 0.0)
+      if finding_of(errors) is :repeating(error) { expect error * F64(low - high) > 0.0 }
+    }
+  }
+}
+
 test "noise is seldom called repeating, and an error twice its size seldom noise" {
   count = each(5, 6, 7, 8, 20)
   var rng = random.new(1), false_alarms = 0, misses = 0

@@ -122,6 +122,16 @@ pub fn Learner.record(edit self, run: Run) -> Outcome fails TraceError {
       and @has_scored(old self, errors_in(@task.target, trace), result)
   }
 
+  // Every completed run is kept for the report with its gaps, and only the oldest are forgotten.
+  claim if succeeds and run is :completed(trace) {
+    @history.size == min(old @history.size + 1, @tuning.report_runs)
+      and identical(@history[@history.size - 1], errors_in(@task.target, trace))
+      and identical(
+        @history[..@history.size - 1],
+        (old @history)[old @history.size + 1 - @history.size..],
+      )
+  }
+
   // The best sequence never gives way to a run that was nowhere closer to the target, and a run
   // that was nowhere further off never counts toward a retreat.
   claim if succeeds and run is :completed(trace) {
@@ -249,8 +259,22 @@ pub fn Learner.retune(edit self, tuning: Tuning) fails TuningError {
 pub fn Learner.report(self) -> List<Finding> {
   claim result.size == @task.target.size
 
+  // A finding comes from the runs that measured its sample, and a gap adds nothing to those.
+  claim every at, finding in result { identical(finding, finding_of(@recent_errors(at))) }
+  claim every at, finding in result {
+    (finding is :unknown) == (@recent_runs().count(past => past[at] is not none) < 5)
+  }
+
   runs = @history.last_items(@tuning.report_runs)
   List.filled_by(@task.target.size, at => finding_of(runs.filter_map(past => past[at])))
+}
+
+spec fn Learner.recent_runs(self) -> [List<F64?>] {
+  @history[max(0, @history.size - @tuning.report_runs)..]
+}
+
+spec fn Learner.recent_errors(self, at: Int) -> [F64] {
+  @recent_runs().filter_map(past => past[at])
 }
 
 // For proved.stet, which can't name a private field.
