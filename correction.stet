@@ -1,6 +1,6 @@
 // Folds the errors of one run into the commands for the next.
 
-import ./smoothing { smooth }
+import ./smoothing { gaps_have_no_weight, sample_at, smooth, smoothed_at }
 import ./task { Task }
 import ./tuning { Tuning }
 
@@ -10,6 +10,7 @@ pub fn corrected(task: Task, tuning: Tuning, commands: [F64], errors: [F64?]) ->
   proved require task.allows(commands) and errors.size == commands.size
 
   claim task.allows(result)
+  claim is_correction(result, task, tuning, commands, errors)
 
   length = commands.size
   shifted = shift_back(errors, tuning.delay, task.wraps)
@@ -22,6 +23,8 @@ pub fn corrected(task: Task, tuning: Tuning, commands: [F64], errors: [F64?]) ->
   // The error of a command that can't move never goes away. If smoothing spread it, it would push
   // the neighbors further off on every run.
   fixable = List.filled_by(length, at => if can_move[at] { shifted[at] } else { none })
+  prove every at, is_free in can_move { is_free == is_movable(task, tuning, commands, errors, at) }
+  prove identical(fixable, fixable_errors(task, tuning, commands, errors))
   smoothed = smooth(fixable, tuning.smoothing, task.wraps)
   List.filled_by(length, at => {
     if can_move[at] and smoothed[at] is some(error) {
@@ -50,8 +53,83 @@ fn within_limits(task: Task, command: F64) -> F64 {
   proved require task.low <= task.high
 
   claim task.low <= result <= task.high
+  claim result == limited(task, command)
 
   // NaN would pass through the clamp and reach the machine.
   if command.is_nan() { panic("inputs within max_magnitude can't overflow") }
   command.clamp(task.low, task.high)
+}
+
+// The rule for a correction, for claims. A command moves by the gain times the smoothed error, and
+// stays bit for bit if it can't move or there's no such error.
+pub spec fn is_correction(
+  next: [F64],
+  task: Task,
+  tuning: Tuning,
+  commands: [F64],
+  errors: [F64?],
+) -> Bool {
+  fixable = fixable_errors(task, tuning, commands, errors)
+  next.size == commands.size and tuning.smoothing >= 0 and every at, command in commands {
+    if is_movable(task, tuning, commands, errors, at)
+        and smoothed_at(fixable, at, tuning.smoothing, task.wraps) is some(error) {
+      next[at] == limited(task, command + tuning.gain * error)
+    } else {
+      identical(next[at], command)
+    }
+  }
+}
+
+// The error that each command caused, or none if that's missing or the command can't move.
+spec fn fixable_errors(task: Task, tuning: Tuning, commands: [F64], errors: [F64?]) -> [F64?] {
+  claim result.size == commands.size
+
+  range_list(0, commands.size).map(at => {
+    if is_movable(task, tuning, commands, errors, at) {
+      sample_at(errors, at + tuning.delay, task.wraps)
+    } else {
+      none
+    }
+  })
+}
+
+spec fn is_movable(task: Task, tuning: Tuning, commands: [F64], errors: [F64?], at: Int) -> Bool {
+  command = commands.get(at) else return false
+  if task.is_locked(at) or (not task.wraps and at + tuning.delay >= commands.size) { return false }
+  error = sample_at(errors, at + tuning.delay, task.wraps) else return true
+  not (command >= task.high and tuning.gain * error > 0.0)
+    and not (command <= task.low and tuning.gain * error < 0.0)
+}
+
+spec fn limited(task: Task, command: F64) -> F64 {
+  if command < task.low { task.low } else if command > task.high { task.high } else { command }
+}
+
+// A command is never changed on no evidence: some sample within the smoothing of the one that it
+// shows in has to be measured.
+pub proof fn only_measurements_move_a_command(
+  next: [F64],
+  task: Task,
+  tuning: Tuning,
+  commands: [F64],
+  errors: [F64?],
+  at: Int,
+) {
+  require is_correction(next, task, tuning, commands, errors), errors.size == commands.size
+  require 0 <= at < commands.size, 0 <= tuning.delay < commands.size, tuning.smoothing <= 30_000_000
+  require every near in at - tuning.smoothing..=at + tuning.smoothing {
+    sample_at(errors, near + tuning.delay, task.wraps) is none
+  }
+
+  claim identical(next[at], commands[at])
+
+  fixable = fixable_errors(task, tuning, commands, errors)
+  gaps_have_no_weight(fixable, at, tuning.smoothing, task.wraps)
+  prove every near in at - tuning.smoothing..=at + tuning.smoothing {
+    sample_at(fixable, near, task.wraps) is none
+  } by {
+    prove sample_at(errors, near + tuning.delay, task.wraps) is none
+    prove (near.floor_mod(commands.size) + tuning.delay).floor_mod(commands.size)
+      == (near + tuning.delay).floor_mod(commands.size)
+  }
 }

@@ -6,7 +6,7 @@ pub module
 // A panic would stop the machine that the caller is running.
 must only panic explicitly
 
-import ./correction { corrected }
+import ./correction { corrected, is_correction }
 import ./errors { errors_in, errors_of, is_filled_from, is_valid_trace, with_gaps_filled }
 import ./findings { finding_of }
 import ./scoring { is_nowhere_further, judge, root_mean_square, typical_size, verdict_on }
@@ -120,6 +120,10 @@ pub fn Learner.record(edit self, run: Run) -> Outcome fails TraceError {
   claim if succeeds and run is :completed(trace) {
     result == (old self).outcome_of(errors_in(@task.target, trace))
       and @has_scored(old self, errors_in(@task.target, trace), result)
+  }
+
+  claim if succeeds and run is :completed(trace) and result is not :worse | :retreated {
+    is_correction(@commands, @task, @tuning, old @commands, errors_in(@task.target, trace))
   }
 
   // Every completed run is kept for the report with its gaps, and only the oldest are forgotten.
