@@ -41,3 +41,23 @@ test "it matches a plain mean" (first: i16?, rest: List<i16?>, radius: Radius, w
   expected = List.filled_by(samples.size, at => plain_mean(samples, at, radius, wraps))
   expect smooth(samples, radius, wraps) == expected
 }
+
+// The proofs don't bound the rounding of the sums, so this does.
+test "fractions are within rounding of a plain mean" (
+  first: i16,
+  rest: List<i16?>,
+  radius: Radius,
+  wraps: Bool,
+) {
+  scale = each(1e-90, 0.001, 1.0 / 3.0, 6e95)
+  var samples: List<F64?> = [F64(first) * scale]
+  for sample in rest { samples.push(sample.map(n => F64(n) * scale)) }
+  largest = samples.filter_map(sample => sample.map(value => value.abs())).max() else 0.0
+  for at, smoothed in smooth(samples, radius, wraps) {
+    if plain_mean(samples, at, radius, wraps) is some(expected) {
+      expect smoothed is some(value) and (value - expected).abs() <= 1e-14 * largest
+    } else {
+      expect smoothed is none
+    }
+  }
+}
