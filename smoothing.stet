@@ -20,6 +20,7 @@ pub fn smooth(samples: [F64?], radius: Size, wraps: Bool) -> List<F64?> {
       identical(value, sample_at(samples, i - radius, wraps) else 0.0)
     }
 
+    // This is where a gap loses its weight.
     invariant every i, weight in weights {
       identical(weight, if sample_at(samples, i - radius, wraps) is none { 0.0 } else { 1.0 })
     }
@@ -67,7 +68,6 @@ fn window_sums(values: [F64], width: Size) -> List<F64> {
     var tail = 0.0
     for at in reverse start..start + width {
       invariant sums.size == before.size and identical(tail, sum_down(values, at, start + width))
-      invariant every i in 0..start { identical(sums[i], before[i]) }
       invariant every i in at..min(start + width, sums.size) {
         identical(sums[i], sum_down(values, i, start + width))
       }
@@ -81,11 +81,7 @@ fn window_sums(values: [F64], width: Size) -> List<F64> {
       invariant sums.size == before.size
         and identical(head, sum_up(values, start + width, at + width - 1))
       invariant every i in 0..at { identical(sums[i], rounded_sum(values, i, width)) }
-      invariant every i in at..min(start + width, sums.size) {
-        identical(sums[i], sum_down(values, i, start + width))
-      }
 
-      proof in_block(start, at, width)
       head += values[at + width - 1]
       sums[at] += head
     }

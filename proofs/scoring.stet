@@ -82,8 +82,6 @@ proof fn sign_is_lost(value: F64) {
   require not value.is_nan()
   claim value * value == value.abs() * value.abs()
   prove value * value == (-value) * (-value)
-  prove if value < 0.0 { identical(value.abs(), -value) }
-  prove if value > 0.0 { identical(value.abs(), value) }
 }
 
 proof fn adding_keeps_order(a: F64, b: F64, c: F64, d: F64) {

@@ -50,9 +50,3 @@ spec fn sum_up(values: [F64], start: Int, end: Int) -> F64 {
     0.0
   }
 }
-
-proof fn in_block(start: Int, at: Int, width: Int) {
-  require 0 <= start <= at < start + width, start % width == 0
-
-  claim at % width == at - start
-}

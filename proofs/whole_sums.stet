@@ -62,12 +62,6 @@ proof fn stretch_is_exact(values: [F64], numbers: [Int], start: Int, end: Int, l
       sum - numbers[start],
       numbers[start],
     )
-    adding_is_exact(
-      sum_up(values, start, end - 1),
-      values[end - 1],
-      sum - numbers[end - 1],
-      numbers[end - 1],
-    )
   }
 }
 
@@ -81,7 +75,6 @@ proof fn window_is_exact(values: [F64], numbers: [Int], at: Int, width: Int, lar
   claim rounded_sum(values, at, width) == F64(sum)
 
   block_end = at - at % width + width
-  stretch_is_exact(values, numbers, at, at + width, largest)
   stretch_is_exact(values, numbers, at, block_end, largest)
   stretch_is_exact(values, numbers, block_end, at + width, largest)
   tail = total_before(numbers, block_end) - total_before(numbers, at)
@@ -128,7 +121,6 @@ proof fn triangle_is_exact(values: [F64], numbers: [Int], at: Int, radius: Int, 
   claim triangle_sum(values, at, radius) == F64(total)
 
   width = radius + 1
-  prove 1 <= largest * width <= exact_limit
   prove every i, sum in exact_sums(numbers, width) {
     -largest * width <= sum <= largest * width and rounded_sums(values, width)[i] == F64(sum)
   } by {
@@ -156,10 +148,5 @@ proof fn weight_is_positive(samples: [F64?], at: Int, radius: Int, reach: Int, w
   claim (weight > 0)
     == any near in at - reach..=at + reach { sample_at(samples, near, wraps) is not none }
 
-  flags = measured_flags(samples, radius, wraps)
-  prove flags[at + radius - reach]
-    == if sample_at(samples, at - reach, wraps) is none { 0 } else { 1 }
-  prove flags[at + radius + reach]
-    == if sample_at(samples, at + reach, wraps) is none { 0 } else { 1 }
   if reach > 0 { weight_is_positive(samples, at, radius, reach - 1, wraps) }
 }
