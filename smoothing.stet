@@ -64,10 +64,10 @@ fn window_sums(values: [F64], width: Size) -> List<F64> {
       identical(sums[i], rounded_sum(values, i, width))
     }
 
-    spec before = sums
     var tail = 0.0
     for at in reverse start..start + width {
-      invariant sums.size == before.size and identical(tail, sum_down(values, at, start + width))
+      invariant sums.size == values.size - width + 1
+      invariant identical(tail, sum_down(values, at, start + width))
       invariant every i in at..min(start + width, sums.size) {
         identical(sums[i], sum_down(values, i, start + width))
       }
@@ -78,8 +78,8 @@ fn window_sums(values: [F64], width: Size) -> List<F64> {
 
     var head = 0.0
     for at in start + 1..min(start + width, sums.size) {
-      invariant sums.size == before.size
-        and identical(head, sum_up(values, start + width, at + width - 1))
+      invariant sums.size == values.size - width + 1
+      invariant identical(head, sum_up(values, start + width, at + width - 1))
       invariant every i in 0..at { identical(sums[i], rounded_sum(values, i, width)) }
 
       head += values[at + width - 1]
@@ -109,7 +109,7 @@ pub spec fn sample_at(samples: [F64?], at: Int, wraps: Bool) -> F64? {
 }
 
 // Whatever the samples are, the sum is divided by the weight of just those that were measured. So
-// the result is missing exactly if they all are. Beyond this radius, the weights themselves round.
+// the result is missing exactly if they all are. With a far larger radius, the weights would round.
 pub proof fn gaps_have_no_weight(samples: [F64?], at: Int, radius: Int, wraps: Bool) {
   require 0 <= at < samples.size, 0 <= radius <= 30_000_000
 
