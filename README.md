@@ -76,13 +76,36 @@ A run takes time in proportion to its length, whatever the smoothing. A million 
 
 ## What's proved
 These hold for every input and every order of calls.
+
+**The commands**
 - The next commands and the best commands always have the target's length and stay within the limits. In a locked stretch, they're the first commands, bit for bit.
 - An aborted run, a refused trace and a refused tuning change nothing at all. Valid input is never refused.
-- A retreat restores the best commands bit for bit, and halves the gain. Recording a run only ever replaces the best commands with those that were just run, and then says `:improved`.
-- A missing sample gives a missing error. A sample's finding is `:unknown` exactly when it's given fewer than five errors, and is never `:noise` if they're all on one side.
+- In a correction, each command that can move does so by the gain times its shifted, smoothed error, up to its limit. The others stay as they are.
 - No index or integer sum can panic.
 
-That a new command isn't NaN is checked at run time, on every correction.
+**The best run, and retreats**
+- Each run gets the outcome in the table above, by the root mean square error over the samples that it shares with the best.
+- A run is never `:improved` unless it was closer than the best at some sample, and never `:worse` or `:retreated` unless it was further off at one. The best commands are only ever replaced by those of an `:improved` run.
+- The worse run that uses up the patience has to cause a retreat, and no other run does. A partial or aborted run doesn't reset the count.
+- A retreat restores the best commands bit for bit, and halves the gain.
+- End to end: if a run with no gaps becomes the best, and the next `patience` runs are worse than it, its commands are back by the last of them.
+
+**Missing samples**
+- In a correction, the smoothed error is divided by the weight of just the samples that were measured. A command stays as it is if none within its smoothing was.
+- A score and `last_error` leave a gap out of both the sum and the count. A gap never replaces an error to beat.
+- A finding comes from just the errors that the latest runs measured at its sample. It's `:unknown` exactly when those are fewer than five, and otherwise `:repeating` exactly when one side of the target leads the other by more than 2√n. If they're all on one side, it's never `:noise`, and its median has their sign.
+
+### Where the proofs stop
+- "The best" means the errors to beat, as NOTES.md describes them. Running the best commands again replaces those, and where the best run had a gap, another run's error stands in. So the best commands aren't proved to have the lowest error ever seen, or to be good where they weren't measured.
+- Scores and corrections are as F64 arithmetic rounds them. The smoothed error is proved to be the exact weighted mean for whole numbers whose size, times (smoothing + 1)², is at most 1e15. For other numbers, the rounding of its sum is only tested.
+- What's proved about gaps in a correction is for a smoothing of up to 30 million.
+
+## What's checked at run time
+That a new command isn't NaN is checked on every correction, by a panic. Tests with the most extreme numbers that are accepted don't reach it.
 
 ## What's only tested
-The shifting and smoothing, which run counts as the best or as worse, when a retreat happens, and the rest of the report are tested against a plain model. That includes leaving missing errors out of corrections, scores and the report. Convergence is tested on simulated machines with lag, noise, gaps, wear and wrong settings. It depends on your machine and tuning, and isn't guaranteed.
+- That the number in a finding is the median, and how often noise is called repeating.
+- Which error a refused input gets.
+- Convergence, on simulated machines with lag, noise, gaps, wear and wrong settings. It depends on your machine and tuning, and isn't guaranteed.
+
+A plain model also checks the outcomes, the commands, `last_error`, `worse_runs` and the report, with every setting varied and retuned. test/readme.sh runs the example above in a new program.
