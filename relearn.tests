@@ -99,6 +99,24 @@ test "a place that the first run missed is watched once it has been measured" {
   expect learner.run_with([none, 9.0, 9.0, 9.0, 9.0]) == :worse
 }
 
+test "a gap in the best run doesn't let a far worse run displace it" {
+  var learner = Learner(level, usual)
+  _ = learner.run_off_by(100.0)
+  best = learner.commands
+  expect learner.run_with([1.0, 1.0, none, 1.0, 1.0]) == :improved
+  expect learner.run_off_by(20.0) == :worse
+  expect learner.run_off_by(20.0) == :retreated
+  expect learner.commands == best
+}
+
+test "a gap in the first run doesn't let a slightly worse run displace it" {
+  var learner = Learner(level, usual)
+  _ = learner.run_with([8.0, 8.0, none, 8.0, 8.0])
+  expect learner.run_with([8.0, 8.0, 50.0, 8.0, 8.0]) == :steady
+  expect learner.run_off_by(9.0) == :steady
+  expect learner.best_commands == zeros
+}
+
 test "the caller can retreat, even before the first run" {
   var learner = Learner(level, usual)
   learner.retreat()
