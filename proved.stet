@@ -3,19 +3,19 @@
 
 import ./errors { errors_in, is_valid_trace }
 import ./relearn { Learner }
-import ./scoring { verdict_on }
+import ./scoring { is_further_off, is_worse_than }
 
-// Takes a learner in any state, and a run with no gaps that becomes its best. If the runs after
+// Takes a learner in any state, and a run that becomes its best, gaps or not. If the runs after
 // that are all worse than it, then within the patience the commands that it used are back.
 // The gain is halved too, unless the good run left nothing to correct.
 pub fn worse_runs_bring_back_the_best(start: Learner, good: [F64?], later: [List<F64?>]) -> Bool {
   spec target = start.task.target
 
   proved require later.size == start.tuning.patience
-  proved require is_valid_trace(good, target.size) and good.all(sample => sample is not none)
+  proved require is_valid_trace(good, target.size)
   proved require every trace in later {
     is_valid_trace(trace, target.size)
-      and verdict_on(errors_in(target, trace), errors_in(target, good), start.tuning) == :worse
+      and is_worse_than(errors_in(target, trace), errors_in(target, good), start.tuning)
   }
 
   claim succeeds and result
@@ -36,4 +36,34 @@ pub fn worse_runs_bring_back_the_best(start: Learner, good: [F64?], later: [List
   }
 
   false
+}
+
+// Once a run has become the best, no run that's further off takes its place, whatever gaps either
+// has. That lasts until the best commands are run again, and so get a new score.
+pub fn further_runs_never_displace_the_best(
+  start: Learner,
+  good: [F64?],
+  later: [List<F64?>],
+) -> Bool {
+  spec target = start.task.target
+
+  proved require is_valid_trace(good, target.size)
+  proved require every trace in later {
+    is_valid_trace(trace, target.size)
+      and is_further_off(errors_in(target, trace), errors_in(target, good))
+  }
+
+  claim succeeds and result
+
+  var learner = start
+  if learner.record(:completed(good)) is not :baseline | :improved { return true }
+
+  for trace in later {
+    invariant identical(learner.task.target, target) and learner.best_commands == start.commands
+    invariant learner.has_to_beat(errors_in(target, good))
+
+    if learner.record(:completed(trace)) == :baseline { break }
+  }
+
+  learner.best_commands == start.commands
 }

@@ -77,14 +77,24 @@ pub spec fn verdict_on(errors: [F64?], best: [F64?], tuning: Tuning) -> Verdict 
   ours = shared_errors(errors, best)
   theirs = shared_errors(best, errors)
   if ours.size == 0 { return :partial }
-  if typical_size(ours) > typical_size(theirs) * (1.0 + tuning.tolerance)
-      and typical_size(ours) > tuning.error_floor {
-    return :worse
-  }
+  if is_worse_than(errors, best, tuning) { return :worse }
 
   scored_count = best.count(error => error is not none)
   if F64(ours.size) / F64(scored_count) < tuning.min_coverage { return :partial }
   if typical_size(ours) < typical_size(theirs) { :better } else { :similar }
+}
+
+// Whether a run's score is above the other's, over the samples that both measured.
+pub spec fn is_further_off(errors: [F64?], other: [F64?]) -> Bool {
+  typical_size(shared_errors(errors, other)) > typical_size(shared_errors(other, errors))
+}
+
+// Whether it's so far above that the run counts toward a retreat.
+pub spec fn is_worse_than(errors: [F64?], other: [F64?], tuning: Tuning) -> Bool {
+  ours = shared_errors(errors, other)
+  ours.size > 0
+    and typical_size(ours) > typical_size(shared_errors(other, errors)) * (1.0 + tuning.tolerance)
+    and typical_size(ours) > tuning.error_floor
 }
 
 pub spec fn typical_size(errors: [F64]) -> F64 {
