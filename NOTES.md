@@ -20,7 +20,8 @@
 - Errors that can't be corrected still count in a run's score and in the report.
 - A run is compared with the best by root mean square error, over the samples that both have. A tie keeps the older best. So a run can be `:improved` though its `last_error` is higher.
 - An error under about 1e-162 adds nothing to a score, since its square is too small for an F64.
-- Where a new best run has a gap, it's scored by the error that the previous best had there. A sample that no best run has measured takes the first error that's learned from there.
+- Where the best run has a gap, the error that the previous best had there stands in, or else the first error that's learned from there. A run is compared both with the stand-ins and without. It's worse if either says so. To become the best, it has to be closer with them, and no further off without them.
+- A run that has no sample in common with the best run can't displace it.
 - A partial or aborted run doesn't break a row of worse runs.
 - Retuning doesn't break a row of worse runs either. If it lowers `patience` to their number or below, the next worse run causes a retreat.
 - Nothing is learned from a worse run, but the report includes it. A retreat doesn't clear the report.

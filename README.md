@@ -88,7 +88,7 @@ These hold for every input and every order of calls.
 - A run is never `:improved` unless it was closer than the best at some sample, and never `:worse` or `:retreated` unless it was further off at one. The best commands are only ever replaced by those of an `:improved` run.
 - The worse run that uses up the patience has to cause a retreat, and no other run does. A partial or aborted run doesn't reset the count.
 - A retreat restores the best commands bit for bit, and halves the gain.
-- End to end: if a run with no gaps becomes the best, and the next `patience` runs are worse than it, its commands are back by the last of them.
+- End to end: if a run becomes the best, and the next `patience` runs are worse than it, its commands are back by the last of them. Runs that are further off than it never displace it, until its commands are run again. Both hold whatever gaps the runs have.
 
 **Missing samples**
 - In a correction, the smoothed error is divided by the weight of just the samples that were measured. A command stays as it is if none within its smoothing was.

@@ -63,3 +63,9 @@ pub spec fn is_filled_from(errors: [F64?], preferred: [F64?], fallback: [F64?]) 
     identical(error, if preferred[at] is none { fallback[at] } else { preferred[at] })
   }
 }
+
+// Whether the errors are the same as the others, apart from having more gaps.
+pub spec fn is_part_of(errors: [F64?], others: [F64?]) -> Bool {
+  errors.size == others.size
+    and every at, error in errors { error is none or identical(error, others[at]) }
+}

@@ -1,7 +1,9 @@
 import ./relearn { Task, Tuning }
 
-test "the law about worse runs applies to a real session" {
+test "the laws apply to a real session" {
   task = Task { target: [1.0, 1.0], first_commands: [0.0, 0.0], low: -9.0, high: 9.0 }
   learner = Learner(task, Tuning { gain: 0.5, delay: 0 })
   expect worse_runs_bring_back_the_best(learner, [0.0, 0.0], [[5.0, none], [none, -5.0]])
+  expect worse_runs_bring_back_the_best(learner, [0.0, none], [[5.0, 1.0], [-5.0, none]])
+  expect further_runs_never_displace_the_best(learner, [0.0, none], [[-0.1, 9.0], [-0.1, 1.0]])
 }

@@ -7,7 +7,9 @@ pub module
 must only panic explicitly
 
 import ./correction { corrected, is_correction }
-import ./errors { errors_in, errors_of, is_filled_from, is_valid_trace, with_gaps_filled }
+import ./errors {
+  errors_in, errors_of, is_filled_from, is_part_of, is_valid_trace, with_gaps_filled,
+}
 import ./findings { finding_of }
 import ./scoring { is_nowhere_further, judge, root_mean_square, typical_size, verdict_on }
 import ./task
@@ -53,15 +55,17 @@ pub type Learner {
   pub readonly last_error: F64? = none,
   // How many runs in a row have been worse than the best, not counting partial or aborted ones.
   pub readonly worse_runs: Int = 0,
-  // The best run's errors. Its gaps are filled from other runs, since otherwise the commands could
-  // go wrong there unnoticed.
+  // The errors that the best run measured.
+  best_errors: List<F64?>,
+  // The same with the gaps filled from other runs, since otherwise the commands could go wrong
+  // there unnoticed.
   errors_to_beat: List<F64?>,
   // The errors of the latest completed runs, oldest first.
   history: List<List<F64?>> = [],
 }
   claim @task.is_valid() and @tuning.is_valid(@task.target.size)
   claim @worse_runs >= 0
-  claim @errors_to_beat.size == @task.target.size
+  claim @errors_to_beat.size == @task.target.size and is_part_of(@best_errors, @errors_to_beat)
   claim every past in @history { past.size == @task.target.size }
   claim @task.allows(@commands) and @task.allows(@best_commands)
   claim every method { identical(@task, old @task) }
@@ -88,6 +92,7 @@ pub fn Learner.new(take task: Task, tuning: Tuning) -> Learner fails TaskError |
   Learner {
     commands: task.first_commands,
     best_commands: task.first_commands,
+    best_errors: List<F64?>.filled(task.target.size, none),
     errors_to_beat: List<F64?>.filled(task.target.size, none),
     task,
     tuning,
@@ -160,7 +165,7 @@ pub fn Learner.record(edit self, run: Run) -> Outcome fails TraceError {
     return :baseline
   }
 
-  match judge(run_errors, @errors_to_beat, @tuning) {
+  match judge(run_errors, @best_errors, @errors_to_beat, @tuning) {
     :better => {
       @best_commands = @commands
       @score_best(run_errors)
@@ -191,7 +196,7 @@ pub fn Learner.record(edit self, run: Run) -> Outcome fails TraceError {
 // The outcome that a completed run has earned.
 spec fn Learner.outcome_of(self, run_errors: [F64?]) -> Outcome {
   if @commands == @best_commands { return :baseline }
-  match verdict_on(run_errors, @errors_to_beat, @tuning) {
+  match verdict_on(run_errors, @best_errors, @errors_to_beat, @tuning) {
     :better => :improved
     :similar => :steady
     :partial => :partial
@@ -214,7 +219,9 @@ spec fn Learner.has_scored(self, before: Learner, run_errors: [F64?], outcome: O
     :worse => before.worse_runs + 1
   }
 
+  best_errors = if outcome is :baseline | :improved { run_errors } else { before.best_errors }
   is_score_kept
+    and identical(@best_errors, best_errors)
     and @worse_runs == worse_runs
     and identical(@last_error, some(typical_size(run_errors.filter_map(error => error))))
 }
@@ -222,6 +229,7 @@ spec fn Learner.has_scored(self, before: Learner, run_errors: [F64?], outcome: O
 fn Learner.score_best(edit self, run_errors: [F64?]) {
   proved require run_errors.size == @task.target.size
 
+  @best_errors = run_errors
   @errors_to_beat = with_gaps_filled(run_errors, @errors_to_beat)
   @worse_runs = 0
 }
@@ -283,5 +291,5 @@ spec fn Learner.recent_errors(self, at: Int) -> [F64] {
 
 // For proved.stet, which can't name a private field.
 internal spec fn Learner.has_to_beat(self, run_errors: [F64?]) -> Bool {
-  identical(@errors_to_beat, run_errors)
+  identical(@best_errors, run_errors)
 }

@@ -2,17 +2,23 @@
 
 part proofs/scoring
 
+import ./errors { is_part_of }
 import ./tuning { Tuning }
 
 // A run is partial if it isn't worse, but has too many gaps to be trusted as the best.
 pub type Verdict = better | similar | partial | worse
 
-// Only the samples that both runs measured are compared, so a run gains nothing by missing the
-// place where it goes wrong.
-pub fn judge(errors: [F64?], to_beat: [F64?], tuning: Tuning) -> Verdict {
-  proved require errors.size == to_beat.size and tuning.is_valid(errors.size)
+// The scores of a run and of another, over the samples that both measured.
+data Scores { ours: F64, theirs: F64, sample_count: Int }
 
-  claim result == verdict_on(errors, to_beat, tuning)
+// to_beat is the best run's errors, with other runs' standing in at its gaps. A run has to pass
+// against both: without the stand-ins it could go wrong in a gap unnoticed, and with them alone, a
+// large one would hide that it's further off everywhere else.
+pub fn judge(errors: [F64?], best: [F64?], to_beat: [F64?], tuning: Tuning) -> Verdict {
+  proved require errors.size == to_beat.size and tuning.is_valid(errors.size)
+  proved require is_part_of(best, to_beat)
+
+  claim result == verdict_on(errors, best, to_beat, tuning)
 
   // A run with no sample to compare never displaces the best, and never causes a retreat.
   claim if every at, error in errors { error is none or to_beat[at] is none } { result == :partial }
@@ -24,18 +30,42 @@ pub fn judge(errors: [F64?], to_beat: [F64?], tuning: Tuning) -> Verdict {
   }
 
   claim if is_nowhere_further(errors, to_beat) { result != :worse } by {
-    scores_keep_order(errors, to_beat)
+    closer_is_never_worse(errors, to_beat, tuning)
+    closer_is_never_worse(errors, best, tuning)
   }
 
-  compared = where_known(errors, to_beat)
-  run_error = root_mean_square(compared) else return :partial
-  best_error = root_mean_square(where_known(to_beat, errors)) else panic("it has the same samples")
-  proof tolerance_only_adds(best_error, tuning.tolerance)
-  if run_error > max(best_error * (1.0 + tuning.tolerance), tuning.error_floor) { return :worse }
+  direct = scores_of(errors, best)
+  overall = scores_of(errors, to_beat)
+  if is_worse(direct, tuning) or is_worse(overall, tuning) { return :worse }
+  (some(against_best), some(against_all)) = (direct, overall) else return :partial
 
-  coverage = F64(known_count(compared)) / F64(known_count(to_beat))
+  coverage = F64(against_all.sample_count) / F64(known_count(to_beat))
   if coverage < tuning.min_coverage { return :partial }
-  if run_error < best_error { :better } else { :similar }
+  if against_best.ours > against_best.theirs { return :similar }
+  if against_all.ours < against_all.theirs { :better } else { :similar }
+}
+
+// Returns none if the runs have no sample in common.
+fn scores_of(errors: [F64?], other: [F64?]) -> Scores? {
+  proved require errors.size == other.size
+
+  claim (result is none) == (shared_errors(errors, other).size == 0)
+  claim if every at, error in errors { error is none or other[at] is none } { result is none }
+  claim if result is some(scores) {
+    identical(scores.ours, typical_size(shared_errors(errors, other)))
+      and identical(scores.theirs, typical_size(shared_errors(other, errors)))
+      and scores.sample_count == shared_errors(errors, other).size
+  }
+
+  compared = where_known(errors, other)
+  ours = try root_mean_square(compared)
+  theirs = root_mean_square(where_known(other, errors)) else panic("it has the same samples")
+  Scores { ours, theirs, sample_count: known_count(compared) }
+}
+
+fn is_worse(scores: Scores?, tuning: Tuning) -> Bool {
+  Scores { ours, theirs, .. } = scores else return false
+  ours > theirs * (1.0 + tuning.tolerance) and ours > tuning.error_floor
 }
 
 // Returns the typical size of the errors that were measured, or none if there aren't any.
@@ -73,15 +103,18 @@ fn where_known(errors: [F64?], other: [F64?]) -> List<F64?> {
 
 // The rules of scoring, for claims. They work on lists of plain numbers, which have no place for a
 // missing sample, so one adds nothing to a sum and nothing to a count.
-pub spec fn verdict_on(errors: [F64?], best: [F64?], tuning: Tuning) -> Verdict {
-  ours = shared_errors(errors, best)
-  theirs = shared_errors(best, errors)
-  if ours.size == 0 { return :partial }
-  if is_worse_than(errors, best, tuning) { return :worse }
+pub spec fn verdict_on(errors: [F64?], best: [F64?], to_beat: [F64?], tuning: Tuning) -> Verdict {
+  if is_worse_than(errors, best, tuning) or is_worse_than(errors, to_beat, tuning) { return :worse }
+  compared = shared_errors(errors, to_beat)
+  if compared.size == 0 or shared_errors(errors, best).size == 0 { return :partial }
 
-  scored_count = best.count(error => error is not none)
-  if F64(ours.size) / F64(scored_count) < tuning.min_coverage { return :partial }
-  if typical_size(ours) < typical_size(theirs) { :better } else { :similar }
+  scored_count = to_beat.count(error => error is not none)
+  if F64(compared.size) / F64(scored_count) < tuning.min_coverage { return :partial }
+  if is_further_off(to_beat, errors) and not is_further_off(errors, best) {
+    :better
+  } else {
+    :similar
+  }
 }
 
 // Whether a run's score is above the other's, over the samples that both measured.

@@ -36,6 +36,15 @@ proof fn scores_keep_order(close: [F64?], far: [F64?]) {
   }
 }
 
+proof fn closer_is_never_worse(close: [F64?], far: [F64?], tuning: Tuning) {
+  require close.size == far.size <= Int.max_value(), tuning.is_valid(close.size)
+
+  claim if is_nowhere_further(close, far) { not is_worse_than(close, far, tuning) }
+
+  scores_keep_order(close, far)
+  tolerance_only_adds(typical_size(shared_errors(far, close)), tuning.tolerance)
+}
+
 proof fn shared_errors_pair_up(close: [F64?], far: [F64?]) {
   require close.size == far.size
 

@@ -8,6 +8,7 @@ data Model {
   tuning: Tuning,
   commands: List<F64>,
   best: List<F64>,
+  best_run: Map<Int, F64> = Map(),
   best_errors: Map<Int, F64> = Map(),
   last_error: F64? = none,
   worse_runs: Int = 0,
@@ -32,7 +33,11 @@ fn Model.record(edit self, measured: [F64?]) -> Outcome {
     @worse_runs += 1
   } else {
     is_best = outcome is :baseline | :improved
-    if is_best { @best = @commands }
+    if is_best {
+      @best = @commands
+      @best_run = errors
+    }
+
     if outcome != :partial { @worse_runs = 0 }
     for at, error in errors {
       if is_best or not @best_errors.has(at) { @best_errors[at] = error }
@@ -52,23 +57,28 @@ fn Model.retreat(edit self) {
 
 fn Model.outcome(self, errors: Map<Int, F64>) -> Outcome {
   if @commands == @best { return :baseline }
-  var squares = 0.0, best_squares = 0.0, count = 0.0
-  for at, error in errors {
-    best_error = @best_errors.get(at) else continue
-    squares += error * error
-    best_squares += best_error * best_error
-    count += 1.0
-  }
-
-  if count == 0.0 { return :partial }
-  score = (squares / count).sqrt()
-  if score > (best_squares / count).sqrt() * (1.0 + @tuning.tolerance)
-      and score > @tuning.error_floor {
+  if @is_worse(errors) {
     return if @worse_runs + 1 >= @tuning.patience { :retreated } else { :worse }
   }
 
-  if count / F64(@best_errors.size) < @tuning.min_coverage { return :partial }
-  if squares < best_squares { :improved } else { :steady }
+  if not errors.any((at, _) => @best_run.has(at)) { return :partial }
+  count = errors.count((at, _) => @best_errors.has(at))
+  if F64(count) / F64(@best_errors.size) < @tuning.min_coverage { return :partial }
+  if score(errors, @best_run) > score(@best_run, errors) { return :steady }
+  if score(errors, @best_errors) < score(@best_errors, errors) { :improved } else { :steady }
+}
+
+fn Model.is_worse(self, errors: Map<Int, F64>) -> Bool {
+  [@best_run, @best_errors].any(other => {
+    score(errors, other)
+      > max(score(other, errors) * (1.0 + @tuning.tolerance), @tuning.error_floor)
+  })
+}
+
+// Scores a run over the samples that the other has too. With none, it's 0, which is never worse.
+fn score(errors: Map<Int, F64>, other: Map<Int, F64>) -> F64 {
+  squares = errors.filter_map((at, error) => if other.has(at) { some(error * error) } else { none })
+  if squares.is_empty() { 0.0 } else { (squares.sum() / F64(squares.size)).sqrt() }
 }
 
 // Returns the sample that a command shows in, unless the command can't be changed.
