@@ -79,6 +79,17 @@ test "a partial run doesn't put off a retreat" {
   expect learner.commands == zeros
 }
 
+test "commands that were worse don't become the best by missing the place where they went wrong" {
+  var learner = Learner(level, usual)
+  _ = learner.run_off_by(2.0)
+  expect learner.run_with([1.0, 1.0, 50.0, 1.0, 1.0]) == :worse
+  elsewhere = each(1.0, 2.0)
+  expect learner.run_with([elsewhere, elsewhere, none, elsewhere, elsewhere]) == :partial
+  expect learner.run_with([0.5, 0.5, none, 0.5, 0.5]) == :partial
+  expect learner.run_with([0.2, 0.2, 50.0, 0.2, 0.2]) == :retreated
+  expect learner.commands == zeros
+}
+
 test "after a retreat, the best commands are scored afresh" {
   var learner = Learner(level, usual)
   expect [1.0, 8.0, 8.0, 8.0, 6.0].map(error => learner.run_off_by(error))
