@@ -1,7 +1,7 @@
 // Laws about several calls. Each function makes the calls as a user would, and is proved to return
 // true for every input.
 
-import ./errors { errors_in, is_valid_trace }
+import ./errors { errors_in, is_part_of, is_valid_trace }
 import ./relearn { Learner }
 import ./scoring { is_further_off, is_worse_than }
 
@@ -66,4 +66,28 @@ pub fn further_runs_never_displace_the_best(
   }
 
   learner.best_commands == start.commands
+}
+
+// Takes a run that starts a row of worse ones. If later runs differ from it only by having more
+// gaps, then however many there are, the row goes on until a retreat, and the best is kept.
+pub fn gaps_never_clear_a_worse_run(start: Learner, bad: [F64?], later: [List<F64?>]) -> Bool {
+  spec target = start.task.target
+
+  proved require start.worse_runs == 0 and is_valid_trace(bad, target.size)
+  proved require every trace in later {
+    is_valid_trace(trace, target.size) and is_part_of(trace, bad)
+  }
+
+  claim succeeds and result
+
+  var learner = start
+  if learner.record(:completed(bad)) != :worse { return true }
+
+  for trace in later {
+    if learner.record(:completed(trace)) == :retreated {
+      return learner.commands == start.best_commands
+    }
+  }
+
+  learner.worse_runs > 0 and learner.best_commands == start.best_commands
 }
