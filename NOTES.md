@@ -23,7 +23,8 @@
 - Where the best run has a gap, the error that the previous best had there stands in, or else the first error that's learned from there. A run is compared both with the stand-ins and without. It's worse if either says so. To become the best, it has to be closer with them, and no further off without them.
 - A run that has no sample in common with the best run can't displace it.
 - A partial or aborted run doesn't break a row of worse runs.
-- Retuning doesn't break a row of worse runs either. If it lowers `patience` to their number or below, the next worse run causes a retreat.
+- During a row of worse runs, a run is judged again with its gaps filled by the row's latest errors. If that's worse, the run is `:partial`, and unless that's better, it isn't `:improved`. So if the place that went wrong is never measured again, learning goes on, but the best stays as it is until a retreat. No error from a row becomes a stand-in.
+- Retuning doesn't break a row of worse runs. If it lowers `patience` to their number or below, the next worse run causes a retreat.
 - Nothing is learned from a worse run, but the report includes it. A retreat doesn't clear the report.
 - Only the latest `report_runs` runs are kept, so after that's raised, the report grows by a run at a time.
 - An error repeats if, of n measurements, one side of the target leads the other by more than 2√n. An error of exactly zero is on neither side. So over 19 runs or more, an error that's often exactly zero can repeat with a median of zero.

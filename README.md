@@ -53,7 +53,7 @@ An error is the target minus the measurement. A `Stretch` leaves out its `end`. 
 | `:baseline` | used the best commands, as the first run does, and set the error to beat | are corrected |
 | `:improved` | beat the best, and is now the best | are corrected |
 | `:steady` | was no better, but within the tolerance | are corrected |
-| `:partial` | wasn't worse, but had too many gaps to become the best | are corrected |
+| `:partial` | wasn't worse, but had too many gaps to become the best, or missed the place where a worse run went wrong | are corrected |
 | `:worse` | was worse than the best | stay, in case it was a passing disturbance |
 | `:retreated` | was worse once too often | are the best ones, and the gain is halved |
 | `:ignored` | was aborted | stay |
@@ -87,6 +87,7 @@ These hold for every input and every order of calls.
 - Each run gets the outcome in the table above, by the root mean square error over the samples that it shares with the best.
 - A run is never `:improved` unless it was closer than the best at some sample, and never `:worse` or `:retreated` unless it was further off at one. The best commands are only ever replaced by those of an `:improved` run.
 - The worse run that uses up the patience has to cause a retreat, and no other run does. A partial or aborted run doesn't reset the count.
+- A run that starts a row of worse ones is never cleared by runs that differ from it only by having more gaps.
 - A retreat restores the best commands bit for bit, and halves the gain.
 - End to end: if a run becomes the best, and the next `patience` runs are worse than it, its commands are back by the last of them. Runs that are further off than it never displace it, until its commands are run again. Both hold whatever gaps the runs have.
 

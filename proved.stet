@@ -84,6 +84,11 @@ pub fn gaps_never_clear_a_worse_run(start: Learner, bad: [F64?], later: [List<F6
   if learner.record(:completed(bad)) != :worse { return true }
 
   for trace in later {
+    invariant identical(learner.task.target, target)
+      and learner.best_commands == start.best_commands
+    invariant learner.is_in_row_after(errors_in(target, bad))
+
+    prove is_part_of(errors_in(target, trace), errors_in(target, bad))
     if learner.record(:completed(trace)) == :retreated {
       return learner.commands == start.best_commands
     }

@@ -7,3 +7,11 @@ test "the laws apply to a real session" {
   expect worse_runs_bring_back_the_best(learner, [0.0, none], [[5.0, 1.0], [-5.0, none]])
   expect further_runs_never_displace_the_best(learner, [0.0, none], [[-0.1, 9.0], [-0.1, 1.0]])
 }
+
+test "so does the law about gaps" {
+  task = Task { target: [1.0, 1.0], first_commands: [0.0, 0.0], low: -9.0, high: 9.0 }
+  var learner = Learner(task, Tuning { gain: 0.5, delay: 0, min_coverage: 0.5 })
+  _ = learner.record(:completed([0.0, 0.0]))
+  expect gaps_never_clear_a_worse_run(learner, [1.0, 9.0], [[1.0, none], [1.0, none]])
+  expect learner.record(:completed([1.0, 9.0])) == :worse
+}

@@ -11,7 +11,7 @@ import ./errors {
   errors_in, errors_of, is_filled_from, is_part_of, is_valid_trace, with_gaps_filled,
 }
 import ./findings { finding_of }
-import ./scoring { is_nowhere_further, judge, root_mean_square, typical_size, verdict_on }
+import ./scoring { Verdict, is_nowhere_further, judge, root_mean_square, typical_size, verdict_on }
 import ./task
 import ./tuning
 
@@ -34,7 +34,7 @@ pub type Outcome =
   | improved
   // It was no better than the best, but within the tolerance.
   | steady
-  // It had too many gaps to become the best.
+  // It had too many gaps to become the best, or missed the place where a worse run went wrong.
   | partial
   // It was worse than the best. The commands are kept, in case that was a passing disturbance.
   | worse
@@ -60,11 +60,14 @@ pub type Learner {
   // The same with the gaps filled from other runs, since otherwise the commands could go wrong
   // there unnoticed.
   errors_to_beat: List<F64?>,
+  // During a row of worse runs, the latest error at each sample since the row began.
+  row_errors: List<F64?>? = none,
   // The errors of the latest completed runs, oldest first.
   history: List<List<F64?>> = [],
 }
   claim @task.is_valid() and @tuning.is_valid(@task.target.size)
-  claim @worse_runs >= 0
+  claim @worse_runs >= 0 and (@row_errors is none) == (@worse_runs == 0)
+  claim if @row_errors is some(latest) { latest.size == @task.target.size }
   claim @errors_to_beat.size == @task.target.size and is_part_of(@best_errors, @errors_to_beat)
   claim every past in @history { past.size == @task.target.size }
   claim @task.allows(@commands) and @task.allows(@best_commands)
@@ -159,13 +162,13 @@ pub fn Learner.record(edit self, run: Run) -> Outcome fails TraceError {
 
   // If the best commands do worse than they did, it's the machine that has changed. Holding runs to
   // the old score would make every one of them worse from then on.
-  if @commands == @best_commands {
+  if @commands == @best_commands and @worse_runs == 0 {
     @score_best(run_errors)
     @learn_from(run_errors)
     return :baseline
   }
 
-  match judge(run_errors, @best_errors, @errors_to_beat, @tuning) {
+  match @judge_run(run_errors) {
     :better => {
       @best_commands = @commands
       @score_best(run_errors)
@@ -173,16 +176,18 @@ pub fn Learner.record(edit self, run: Run) -> Outcome fails TraceError {
       :improved
     }
     :similar => {
-      @worse_runs = 0
+      @end_row()
       @learn_from(run_errors)
       :steady
     }
     :partial => {
-      // worse_runs stays, since this run may have missed the place that made the last one worse.
+      // A row goes on, since this run may have missed the place that made the last one worse.
+      if @worse_runs > 0 { @row_errors = @with_row_errors(run_errors) }
       @learn_from(run_errors)
       :partial
     }
     :worse if @worse_runs < @tuning.patience - 1 => {
+      @row_errors = @with_row_errors(run_errors)
       @worse_runs += 1
       :worse
     }
@@ -193,10 +198,48 @@ pub fn Learner.record(edit self, run: Run) -> Outcome fails TraceError {
   }
 }
 
+// A gap doesn't show that an error has gone. So to end a row of worse runs, a run also has to pass
+// with the row's errors in its gaps. Those never make it worse, since the disturbance may be over.
+fn Learner.judge_run(self, run_errors: [F64?]) -> Verdict {
+  proved require run_errors.size == @task.target.size
+
+  claim result == @verdict_for(run_errors)
+
+  verdict = judge(run_errors, @best_errors, @errors_to_beat, @tuning)
+  if @worse_runs == 0 or verdict is :partial | :worse { return verdict }
+  match judge(@with_row_errors(run_errors), @best_errors, @errors_to_beat, @tuning) {
+    :better => verdict
+    :similar => :similar
+    :partial | :worse => :partial
+  }
+}
+
+fn Learner.with_row_errors(self, run_errors: [F64?]) -> List<F64?> {
+  proved require run_errors.size == @task.target.size
+
+  claim identical(result, @latest_errors(run_errors))
+
+  if @row_errors is some(earlier) { with_gaps_filled(run_errors, earlier) } else { run_errors }
+}
+
+// A run's errors, and where it has a gap, the last that was measured in the row of worse runs.
+spec fn Learner.latest_errors(self, run_errors: [F64?]) -> [F64?] {
+  earlier = @row_errors else return run_errors
+  range_list(0, min(run_errors.size, earlier.size)).map(at => run_errors[at] else earlier[at])
+}
+
+spec fn Learner.verdict_for(self, run_errors: [F64?]) -> Verdict {
+  alone = verdict_on(run_errors, @best_errors, @errors_to_beat, @tuning)
+  in_row = verdict_on(@latest_errors(run_errors), @best_errors, @errors_to_beat, @tuning)
+  if alone == :worse { return :worse }
+  if alone == :partial or in_row is :partial | :worse { return :partial }
+  if alone == :better and in_row == :better { :better } else { :similar }
+}
+
 // The outcome that a completed run has earned.
 spec fn Learner.outcome_of(self, run_errors: [F64?]) -> Outcome {
-  if @commands == @best_commands { return :baseline }
-  match verdict_on(run_errors, @best_errors, @errors_to_beat, @tuning) {
+  if @commands == @best_commands and @worse_runs == 0 { return :baseline }
+  match @verdict_for(run_errors) {
     :better => :improved
     :similar => :steady
     :partial => :partial
@@ -209,6 +252,7 @@ spec fn Learner.outcome_of(self, run_errors: [F64?]) -> Outcome {
 spec fn Learner.has_scored(self, before: Learner, run_errors: [F64?], outcome: Outcome) -> Bool {
   is_score_kept = match outcome {
     :baseline | :improved => is_filled_from(@errors_to_beat, run_errors, before.errors_to_beat)
+    :partial if before.worse_runs > 0 => identical(@errors_to_beat, before.errors_to_beat)
     :steady | :partial => is_filled_from(@errors_to_beat, before.errors_to_beat, run_errors)
     :worse | :retreated | :ignored => identical(@errors_to_beat, before.errors_to_beat)
   }
@@ -223,6 +267,7 @@ spec fn Learner.has_scored(self, before: Learner, run_errors: [F64?], outcome: O
   is_score_kept
     and identical(@best_errors, best_errors)
     and @worse_runs == worse_runs
+    and (if @row_errors is some(latest) { identical(latest, before.latest_errors(run_errors)) })
     and identical(@last_error, some(typical_size(run_errors.filter_map(error => error))))
 }
 
@@ -231,13 +276,22 @@ fn Learner.score_best(edit self, run_errors: [F64?]) {
 
   @best_errors = run_errors
   @errors_to_beat = with_gaps_filled(run_errors, @errors_to_beat)
+  @end_row()
+}
+
+fn Learner.end_row(edit self) {
   @worse_runs = 0
+  @row_errors = none
 }
 
 fn Learner.learn_from(edit self, run_errors: [F64?]) {
   proved require run_errors.size == @task.target.size
 
-  @errors_to_beat = with_gaps_filled(@errors_to_beat, run_errors)
+  // Commands that may still be worse mustn't set the errors that they're judged by.
+  if @worse_runs == 0 {
+    @errors_to_beat = with_gaps_filled(@errors_to_beat, run_errors)
+  }
+
   @commands = corrected(@task, @tuning, @commands, run_errors)
 }
 
@@ -245,11 +299,17 @@ fn Learner.learn_from(edit self, run_errors: [F64?]) {
 // yourself if the commands are why a run was aborted, since an aborted run leaves them in place.
 pub fn Learner.retreat(edit self) {
   claim @has_retreated_from(old self)
-  claim identical(self, Learner { ..old self, commands: @commands, tuning: @tuning, worse_runs: 0 })
+  claim identical(self, Learner {
+    ..old self,
+    commands: @commands,
+    tuning: @tuning,
+    worse_runs: 0,
+    row_errors: none,
+  })
 
   @commands = @best_commands
   @tuning.gain /= 2.0
-  @worse_runs = 0
+  @end_row()
 }
 
 spec fn Learner.has_retreated_from(self, before: Learner) -> Bool {
@@ -289,7 +349,12 @@ spec fn Learner.recent_errors(self, at: Int) -> [F64] {
   @recent_runs().filter_map(past => past[at])
 }
 
-// For proved.stet, which can't name a private field.
+// These two are for proved.stet, which can't name a private field.
 internal spec fn Learner.has_to_beat(self, run_errors: [F64?]) -> Bool {
   identical(@best_errors, run_errors)
+}
+
+internal spec fn Learner.is_in_row_after(self, run_errors: [F64?]) -> Bool {
+  (@row_errors is some(latest) and identical(latest, run_errors))
+    and verdict_on(run_errors, @best_errors, @errors_to_beat, @tuning) == :worse
 }

@@ -90,6 +90,14 @@ test "commands that were worse don't become the best by missing the place where 
   expect learner.commands == zeros
 }
 
+test "a gap after a passing disturbance causes no retreat, and the row ends once it's measured" {
+  var learner = Learner(level, usual)
+  expect [2.0, 50.0].map(error => learner.run_off_by(error)) == [:baseline, :worse]
+  expect learner.run_with([1.0, 1.0, none, 1.0, 1.0]) == :partial
+  expect learner.run_with([none, 0.5, 0.5, 0.5, 0.5]) == :improved
+  expect learner.worse_runs == 0 and learner.tuning.gain == 0.5
+}
+
 test "after a retreat, the best commands are scored afresh" {
   var learner = Learner(level, usual)
   expect [1.0, 8.0, 8.0, 8.0, 6.0].map(error => learner.run_off_by(error))

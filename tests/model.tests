@@ -12,6 +12,7 @@ data Model {
   best_errors: Map<Int, F64> = Map(),
   last_error: F64? = none,
   worse_runs: Int = 0,
+  row: List<Map<Int, F64>> = [],
   runs: List<Map<Int, F64>> = [],
 }
 
@@ -40,12 +41,13 @@ fn Model.record(edit self, measured: [F64?]) -> Outcome {
 
     if outcome != :partial { @worse_runs = 0 }
     for at, error in errors {
-      if is_best or not @best_errors.has(at) { @best_errors[at] = error }
+      if is_best or (@worse_runs == 0 and not @best_errors.has(at)) { @best_errors[at] = error }
     }
 
     @commands = List.filled_by(@length(), at => @next_command(at, errors))
   }
 
+  if @worse_runs == 0 { @row.clear() } else { @row.push(errors) }
   outcome
 }
 
@@ -53,10 +55,11 @@ fn Model.retreat(edit self) {
   @commands = @best
   @tuning.gain *= 0.5
   @worse_runs = 0
+  @row.clear()
 }
 
 fn Model.outcome(self, errors: Map<Int, F64>) -> Outcome {
-  if @commands == @best { return :baseline }
+  if @commands == @best and @row.is_empty() { return :baseline }
   if @is_worse(errors) {
     return if @worse_runs + 1 >= @tuning.patience { :retreated } else { :worse }
   }
@@ -64,8 +67,19 @@ fn Model.outcome(self, errors: Map<Int, F64>) -> Outcome {
   if not errors.any((at, _) => @best_run.has(at)) { return :partial }
   count = errors.count((at, _) => @best_errors.has(at))
   if F64(count) / F64(@best_errors.size) < @tuning.min_coverage { return :partial }
-  if score(errors, @best_run) > score(@best_run, errors) { return :steady }
-  if score(errors, @best_errors) < score(@best_errors, errors) { :improved } else { :steady }
+
+  var latest = Map<Int, F64>()
+  for run in @row + [errors] {
+    for at, error in run { latest[at] = error }
+  }
+
+  if @is_worse(latest) { return :partial }
+  if @is_better(errors) and @is_better(latest) { :improved } else { :steady }
+}
+
+fn Model.is_better(self, errors: Map<Int, F64>) -> Bool {
+  score(errors, @best_run) <= score(@best_run, errors)
+    and score(errors, @best_errors) < score(@best_errors, errors)
 }
 
 fn Model.is_worse(self, errors: Map<Int, F64>) -> Bool {
