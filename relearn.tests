@@ -70,6 +70,13 @@ test "one bad run causes no retreat, unless patience is 1" {
   expect [2.0, 9.0].map(error => hasty.run_off_by(error)) == [:baseline, :retreated]
 }
 
+test "one bad run doesn't spoil commands that had nothing left to correct" {
+  var learner = Learner(level, usual)
+  expect [2.0, 0.0, 8.0, 0.0].map(error => learner.run_off_by(error))
+    == [:baseline, :improved, :worse, :baseline]
+  expect learner.commands == ones and learner.best_commands == ones and learner.tuning.gain == 0.5
+}
+
 test "a partial run doesn't put off a retreat" {
   var learner = Learner(level, usual)
   _ = learner.run_off_by(2.0)
