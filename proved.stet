@@ -7,7 +7,7 @@ import ./scoring { is_further_off, is_worse_than }
 
 // Takes a learner in any state, and a run that becomes its best, gaps or not. If the runs after
 // that are all worse than it, then within the patience the commands that it used are back.
-// The gain is halved too, unless the good run left nothing to correct.
+// The gain is halved too.
 pub fn worse_runs_bring_back_the_best(start: Learner, good: [F64?], later: [List<F64?>]) -> Bool {
   spec target = start.task.target
 
@@ -22,12 +22,11 @@ pub fn worse_runs_bring_back_the_best(start: Learner, good: [F64?], later: [List
 
   var learner = start
   if learner.record(:completed(good)) is not :baseline | :improved { return true }
-  if learner.commands == start.commands { return true }
 
   for at, trace in later {
     invariant at < start.tuning.patience and learner.worse_runs == at
     invariant identical(learner.tuning, start.tuning) and identical(learner.task.target, target)
-    invariant learner.best_commands == start.commands and learner.commands != start.commands
+    invariant learner.best_commands == start.commands
     invariant learner.has_to_beat(errors_in(target, good))
 
     if learner.record(:completed(trace)) == :retreated {
