@@ -1,8 +1,10 @@
 # Notes
 
 ## Open questions about the spec
-- **Is "the best recorded sequence" the one with the lowest error ever seen?** Here a sequence is judged by its latest measurement. When the best sequence is run again, as it is after a retreat, that run replaces its score. Otherwise a machine that has worn or warmed could never match its old score, and would retreat forever. The cost is that a disturbance during that one run makes the best sequence easier to displace.
-- **Should the gain come back after a retreat?** The spec only lowers it, so it never rises unless the caller sets it.
+- **Is "the best recorded sequence" the one with the lowest error ever seen?** Here a sequence is judged by its latest measurement. When the best sequence is run again after a retreat, that run replaces its score, however bad it is. Otherwise a machine that has worn or warmed could never match its old score, and would retreat forever. The cost is that a disturbance during that one run is learned from, and a far worse sequence can then displace the best for good. The alternative is to wait for a second run to confirm the new score, or to keep the lowest-error sequence as well.
+- **Should the gain come back after a retreat?** The spec only lowers it, so it never rises unless the caller sets it. With the default `error_floor` of 0, noise alone causes retreats on a short task: over 24 samples, a gain of 0.5 fell to 0.0002 in 100 runs. The alternative is a least gain, or one that rises again as runs improve.
+- **If the task wraps, whose are the first `delay` samples of a run?** They show the previous run's last commands, even if that run was aborted, but count here for the current ones. So a sequence can become the best before its last commands have been measured. The alternative is to judge each sequence a run late, or to hold it for two runs, which halves the pace.
+- **Should runs with many gaps ever become the best?** If every run misses more than `min_coverage` allows, the best stays at the first commands, and a retreat loses all that was learned. The alternative is to hold the commands until several runs have covered enough between them.
 
 ## Rules that must always hold
 1. The commands always have the length that I started with, and each is within my limits.
@@ -14,7 +16,7 @@
 
 ## Other rules
 - Smoothing uses triangular weights, such as 1 2 3 2 1, shared among the samples that were measured.
-- A command whose sample is missing is corrected from its neighbors within the smoothing, and stays as it is if they're missing too.
+- A command whose sample is missing is corrected from its neighbors within the smoothing, and stays as it is if they're missing too. If the sample is never measured, nothing checks that guess, and near a step in the target it can end up wrong by the size of the step.
 - A command that's locked, or is at a limit that its own error pushes against, stays as it is, and its error isn't spread to its neighbors.
 - Unless the task wraps, the last `delay` commands never change, and the first `delay` errors correct nothing.
 - Errors that can't be corrected still count in a run's score and in the report.

@@ -48,9 +48,11 @@ This prints `0.0 2.5 5.0 5.0 2.5 0.0`, and then `repeating`, since the small err
 
 An error is the target minus the measurement. A `Stretch` leaves out its `end`. Set the task's `wraps` if each run leads straight into the next, as days do. Every number has to be within ±1e100, so that its square fits in an F64. The package saves nothing, so to carry on after a restart, keep `best_commands` and the gain, and start a new learner from them.
 
+If the task wraps, a run's first `delay` samples come from the run before, but the learner credits them to the current commands. So the last commands are corrected a run late, and may be worse in a new best than in the old one. To avoid that, run each sequence twice and record only the second run. If a sample can never be measured, lock its command, which otherwise follows its neighbors' errors unchecked.
+
 | Outcome | The run | The next commands |
 |-|-|-|
-| `:baseline` | used the best commands, as the first run does, and set the error to beat | are corrected |
+| `:baseline` | set the error to beat, since it was the first, the first after a retreat, or another of the best commands that wasn't partial or worse | are corrected |
 | `:improved` | beat the best, and is now the best | are corrected |
 | `:steady` | was no better, but within the tolerance | are corrected |
 | `:partial` | wasn't worse, but had too many gaps to become the best, or missed the place where a worse run went wrong | are corrected |
@@ -61,18 +63,18 @@ An error is the target minus the measurement. A `Stretch` leaves out its `end`. 
 ## Tuning
 | Setting | Default | Meaning |
 |-|-|-|
-| `gain` | | How far a command moves for each unit of error. If one unit of command moves the measurement by r, start near 0.5 / r, which is negative for a cooler. Near 2 / r, the runs swing without getting worse, so no retreat will mend that. |
+| `gain` | | How far a command moves for each unit of error. If one unit of command moves the measurement by r, start near 0.5 / r, which is negative for a cooler. Near 2 / r, the runs swing without getting worse, so no retreat will mend that. If the task wraps and has a delay, halve both figures. |
 | `delay` | | How many samples pass before a command shows in the measurement. |
 | `smoothing` | 1 | How many samples on each side an error is averaged with. More lets in less noise, but finer detail is learned slowly or not at all. |
 | `tolerance` | 0.25 | A run is worse if its error is above the best run's by more than this fraction. |
-| `error_floor` | 0 | A run whose error is no more than this is never worse. Set it a little above your sensor's noise, or chance will keep lowering the gain once there's nothing left to learn. |
+| `error_floor` | 0 | A run whose error is no more than this is never worse. Set it a little above your sensor's noise or step size, or chance will keep lowering the gain once there's nothing left to learn. |
 | `patience` | 2 | How many worse runs in a row it takes to retreat. |
 | `min_coverage` | 0.8 | To become the best, a run has to measure this fraction of the samples that the best is scored on. Lower it if most runs are `:partial`. |
 | `report_runs` | 8 | How many of the latest completed runs the report covers. A sample is `:unknown` unless five of them measured it. |
 
 The report is a sign test: an error repeats if it's on one side of the target more often than chance would explain. By default it calls pure noise repeating at up to 7% of samples, so trust a stretch more than a lone sample.
 
-A run takes time in proportion to its length, whatever the smoothing. A million samples take about 0.1 s a run, and 200 MB.
+A run takes time in proportion to its length plus that of each locked stretch, whatever the smoothing. A million samples take about 0.1 s a run, and 200 MB.
 
 ## What's proved
 These hold for every input and every order of calls.
@@ -84,8 +86,8 @@ These hold for every input and every order of calls.
 - No index or integer sum can panic.
 
 **The best run, and retreats**
-- Each run gets the outcome in the table above, by the root mean square error over the samples that it shares with the best.
-- A run is never `:improved` unless it was closer than the best at some sample, and never `:worse` or `:retreated` unless it was further off at one. The best commands are only ever replaced by those of an `:improved` run.
+- Each run gets the outcome in the table above, by the root mean square error over the samples that it shares with the best. NOTES.md has the rules for gaps.
+- A run is never `:improved` unless it was closer than the best at some sample, or than what stands in for a gap of the best's, and never `:worse` or `:retreated` unless it was further off at one. The best commands are only ever replaced by those of an `:improved` run.
 - The worse run that uses up the patience has to cause a retreat, and no other run does. A partial or aborted run doesn't reset the count.
 - A run that starts a row of worse ones is never cleared by runs that differ from it only by having more gaps.
 - A retreat restores the best commands bit for bit, and halves the gain.
@@ -97,7 +99,7 @@ These hold for every input and every order of calls.
 - A finding comes from just the errors that the latest runs measured at its sample. It's `:unknown` exactly when those are fewer than five, and otherwise `:repeating` exactly when one side of the target leads the other by more than 2√n. If they're all on one side, it's never `:noise`, and its median has their sign.
 
 ### Where the proofs stop
-- "The best" means the errors to beat, as NOTES.md describes them. Running the best commands again replaces those, and where the best run had a gap, another run's error stands in. So the best commands aren't proved to have the lowest error ever seen, or to be good where they weren't measured.
+- Each `:baseline` run replaces the best's score, and the first after a retreat does so however bad it is. So the best commands aren't proved to have the lowest error ever seen. Nor are they proved to be good where they weren't measured, which includes the last `delay` commands if the task wraps.
 - Scores and corrections are as F64 arithmetic rounds them. The smoothed error is proved to be the exact weighted mean for whole numbers whose size, times (smoothing + 1)², is at most 1e15. For other numbers, the rounding of its sum is only tested.
 - What's proved about gaps in a correction is for a smoothing of up to 30 million.
 

@@ -59,7 +59,7 @@ pub fn further_runs_never_displace_the_best(
 
   for trace in later {
     invariant identical(learner.task.target, target) and learner.best_commands == start.commands
-    invariant learner.has_to_beat(errors_in(target, good))
+    invariant learner.has_to_beat(errors_in(target, good)) or learner.awaits_baseline()
 
     if learner.record(:completed(trace)) == :baseline { break }
   }

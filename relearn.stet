@@ -55,6 +55,8 @@ pub type Learner {
   pub readonly last_error: F64? = none,
   // How many runs in a row have been worse than the best, not counting partial or aborted ones.
   pub readonly worse_runs: Int = 0,
+  // Whether the next completed run is the first, or the first since a retreat.
+  needs_baseline: Bool = true,
   // The errors that the best run measured.
   best_errors: List<F64?>,
   // The same with the gaps filled from other runs, since otherwise the commands could go wrong
@@ -67,6 +69,7 @@ pub type Learner {
 }
   claim @task.is_valid() and @tuning.is_valid(@task.target.size)
   claim @worse_runs >= 0 and (@row_errors is none) == (@worse_runs == 0)
+  claim if @needs_baseline { identical(@commands, @best_commands) }
   claim if @row_errors is some(latest) { latest.size == @task.target.size }
   claim @errors_to_beat.size == @task.target.size and is_part_of(@best_errors, @errors_to_beat)
   claim every past in @history { past.size == @task.target.size }
@@ -88,6 +91,7 @@ pub fn Learner.new(take task: Task, tuning: Tuning) -> Learner fails TaskError |
       and result.history.is_empty()
       and result.last_error is none
       and result.worse_runs == 0
+      and result.needs_baseline
   }
 
   task.check()
@@ -160,15 +164,16 @@ pub fn Learner.record(edit self, run: Run) -> Outcome fails TraceError {
   @history.push(run_errors)
   @history.remove_range(0, max(0, @history.size - @tuning.report_runs))
 
-  // If the best commands do worse than they did, it's the machine that has changed. Holding runs to
-  // the old score would make every one of them worse from then on.
-  if @commands == @best_commands and @worse_runs == 0 {
+  // If the best commands still do worse after a retreat, it's the machine that has changed. Holding
+  // runs to the old score would make every one of them worse from then on.
+  verdict = @judge_run(run_errors)
+  if @needs_baseline or (@commands == @best_commands and verdict is :better | :similar) {
     @score_best(run_errors)
     @learn_from(run_errors)
     return :baseline
   }
 
-  match @judge_run(run_errors) {
+  match verdict {
     :better => {
       @best_commands = @commands
       @score_best(run_errors)
@@ -238,8 +243,9 @@ spec fn Learner.verdict_for(self, run_errors: [F64?]) -> Verdict {
 
 // The outcome that a completed run has earned.
 spec fn Learner.outcome_of(self, run_errors: [F64?]) -> Outcome {
-  if @commands == @best_commands and @worse_runs == 0 { return :baseline }
+  if @needs_baseline { return :baseline }
   match @verdict_for(run_errors) {
+    :better | :similar if @commands == @best_commands => :baseline
     :better => :improved
     :similar => :steady
     :partial => :partial
@@ -266,6 +272,7 @@ spec fn Learner.has_scored(self, before: Learner, run_errors: [F64?], outcome: O
   best_errors = if outcome is :baseline | :improved { run_errors } else { before.best_errors }
   is_score_kept
     and identical(@best_errors, best_errors)
+    and @needs_baseline == (outcome == :retreated)
     and @worse_runs == worse_runs
     and (if @row_errors is some(latest) { identical(latest, before.latest_errors(run_errors)) })
     and identical(@last_error, some(typical_size(run_errors.filter_map(error => error))))
@@ -274,6 +281,7 @@ spec fn Learner.has_scored(self, before: Learner, run_errors: [F64?], outcome: O
 fn Learner.score_best(edit self, run_errors: [F64?]) {
   proved require run_errors.size == @task.target.size
 
+  @needs_baseline = false
   @best_errors = run_errors
   @errors_to_beat = with_gaps_filled(run_errors, @errors_to_beat)
   @end_row()
@@ -285,7 +293,7 @@ fn Learner.end_row(edit self) {
 }
 
 fn Learner.learn_from(edit self, run_errors: [F64?]) {
-  proved require run_errors.size == @task.target.size
+  proved require run_errors.size == @task.target.size and not @needs_baseline
 
   // Commands that may still be worse mustn't set the errors that they're judged by.
   if @worse_runs == 0 {
@@ -305,10 +313,12 @@ pub fn Learner.retreat(edit self) {
     tuning: @tuning,
     worse_runs: 0,
     row_errors: none,
+    needs_baseline: true,
   })
 
   @commands = @best_commands
   @tuning.gain /= 2.0
+  @needs_baseline = true
   @end_row()
 }
 
@@ -349,12 +359,15 @@ spec fn Learner.recent_errors(self, at: Int) -> [F64] {
   @recent_runs().filter_map(past => past[at])
 }
 
-// These two are for proved.stet, which can't name a private field.
+// These are for proved.stet, which can't name a private field.
+internal spec fn Learner.awaits_baseline(self) -> Bool { @needs_baseline }
+
 internal spec fn Learner.has_to_beat(self, run_errors: [F64?]) -> Bool {
-  identical(@best_errors, run_errors)
+  identical(@best_errors, run_errors) and not @needs_baseline
 }
 
 internal spec fn Learner.is_in_row_after(self, run_errors: [F64?]) -> Bool {
   (@row_errors is some(latest) and identical(latest, run_errors))
+    and not @needs_baseline
     and verdict_on(run_errors, @best_errors, @errors_to_beat, @tuning) == :worse
 }

@@ -11,6 +11,7 @@ data Model {
   best_run: Map<Int, F64> = Map(),
   best_errors: Map<Int, F64> = Map(),
   last_error: F64? = none,
+  runs_since_retreat: Int = 0,
   worse_runs: Int = 0,
   row: List<Map<Int, F64>> = [],
   runs: List<Map<Int, F64>> = [],
@@ -28,6 +29,7 @@ fn Model.record(edit self, measured: [F64?]) -> Outcome {
   while @runs.size > @tuning.report_runs { @runs.remove(0) }
   @last_error = (errors.values().sum(error => error * error) / F64(errors.size)).sqrt()
   outcome = @outcome(errors)
+  @runs_since_retreat += 1
   if outcome == :retreated {
     @retreat()
   } else if outcome == :worse {
@@ -54,12 +56,13 @@ fn Model.record(edit self, measured: [F64?]) -> Outcome {
 fn Model.retreat(edit self) {
   @commands = @best
   @tuning.gain *= 0.5
+  @runs_since_retreat = 0
   @worse_runs = 0
   @row.clear()
 }
 
 fn Model.outcome(self, errors: Map<Int, F64>) -> Outcome {
-  if @commands == @best and @row.is_empty() { return :baseline }
+  if @runs_since_retreat == 0 { return :baseline }
   if @is_worse(errors) {
     return if @worse_runs + 1 >= @tuning.patience { :retreated } else { :worse }
   }
@@ -74,6 +77,7 @@ fn Model.outcome(self, errors: Map<Int, F64>) -> Outcome {
   }
 
   if @is_worse(latest) { return :partial }
+  if @commands == @best { return :baseline }
   if @is_better(errors) and @is_better(latest) { :improved } else { :steady }
 }
 
