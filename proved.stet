@@ -58,7 +58,6 @@ pub fn further_runs_never_displace_the_best(
   if learner.record(:completed(good)) is not :baseline | :improved { return true }
 
   for trace in later {
-    invariant identical(learner.task.target, target) and learner.best_commands == start.commands
     invariant learner.has_to_beat(errors_in(target, good)) or learner.awaits_baseline()
 
     if learner.record(:completed(trace)) == :baseline { break }

@@ -30,6 +30,7 @@ pub fn judge(errors: [F64?], best: [F64?], to_beat: [F64?], tuning: Tuning) -> V
   }
 
   claim if is_nowhere_further(errors, to_beat) { result != :worse } by {
+    // Either comparison could make the run worse, so both have to be ruled out.
     closer_is_never_worse(errors, to_beat, tuning)
     closer_is_never_worse(errors, best, tuning)
   }

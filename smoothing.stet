@@ -15,11 +15,6 @@ pub fn smooth(samples: [F64?], radius: Size, wraps: Bool) -> List<F64?> {
 
   var values = List<F64>(), weights = List<F64>()
   for at in -radius..samples.size + radius {
-    invariant values.size == at + radius and weights.size == at + radius
-    invariant every i, value in values {
-      identical(value, sample_at(samples, i - radius, wraps) else 0.0)
-    }
-
     // This is where a gap loses its weight.
     invariant every i, weight in weights {
       identical(weight, if sample_at(samples, i - radius, wraps) is none { 0.0 } else { 1.0 })
@@ -66,7 +61,6 @@ fn window_sums(values: [F64], width: Size) -> List<F64> {
 
     var tail = 0.0
     for at in reverse start..start + width {
-      invariant sums.size == values.size - width + 1
       invariant identical(tail, sum_down(values, at, start + width))
       invariant every i in at..min(start + width, sums.size) {
         identical(sums[i], sum_down(values, i, start + width))
@@ -78,7 +72,6 @@ fn window_sums(values: [F64], width: Size) -> List<F64> {
 
     var head = 0.0
     for at in start + 1..min(start + width, sums.size) {
-      invariant sums.size == values.size - width + 1
       invariant identical(head, sum_up(values, start + width, at + width - 1))
       invariant every i in 0..at { identical(sums[i], rounded_sum(values, i, width)) }
 
