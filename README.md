@@ -87,7 +87,7 @@ These hold for every input and every order of calls.
 
 **The best run, and retreats**
 - Each run gets the outcome in the table above, by the root mean square error over the samples that it shares with the best. NOTES.md has the rules for gaps.
-- A run is never `:improved` unless it was closer than the best at some sample, or than what stands in for a gap of the best's, and never `:worse` or `:retreated` unless it was further off at one. The best commands are only ever replaced by those of an `:improved` run.
+- A run is never `:improved` unless it was closer than the best at some sample, and never `:worse` or `:retreated` unless it was further off at one. For this, another run's error stands in where the best had a gap. The best commands are only ever replaced by those of an `:improved` run.
 - The worse run that uses up the patience has to cause a retreat, and no other run does. A partial or aborted run doesn't reset the count.
 - A run that starts a row of worse ones is never cleared by runs that differ from it only by having more gaps.
 - A retreat restores the best commands bit for bit, and halves the gain.
