@@ -1,0 +1,36 @@
+// Short sessions whose answers were worked out by hand.
+
+import relearn { Learner, Outcome, Task, Tuning }
+
+const tens = Task {
+  target: [10.0, 10.0, 10.0, 10.0],
+  first_commands: [0.0, 0.0, 0.0, 0.0],
+  low: -100.0,
+  high: 100.0,
+}
+
+const usual = Tuning { gain: 0.5, delay: 0, smoothing: 0 }
+
+// Records a run for each level, which it measures at every sample.
+fn runs_of(edit learner: Learner, levels: [F64]) -> List<Outcome> {
+  levels.map(level => learner.record(:completed(List.filled(4, some(level)))))
+}
+
+// Its best run had an error of 1. With the usual gain, that run's commands were 4.
+fn just_retreated(gain: F64 = usual.gain) -> Learner {
+  var learner = Learner(tens, Tuning { ..usual, gain })
+  expect runs_of(edit learner, [2.0, 9.0, 5.0, 5.0]) == [:baseline, :improved, :worse, :retreated]
+  expect learner.commands == [8.0 * gain; 4] and learner.best_commands == learner.commands
+  expect learner.tuning.gain == gain / 2.0
+  learner
+}
+
+test "one disturbed run just after a retreat doesn't lose the best commands" {
+  var learner = just_retreated()
+  expect runs_of(edit learner, [2.0]) == [:worse]
+  expect learner.commands == [4.0; 4] and learner.worse_runs == 1
+  expect runs_of(edit learner, [9.0]) == [:baseline]
+  expect learner.commands == [4.25; 4] and learner.tuning.gain == 0.25
+  expect runs_of(edit learner, [13.0]) == [:worse]
+  expect learner.best_commands == [4.0; 4]
+}
