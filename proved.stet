@@ -1,5 +1,5 @@
-// Laws about several calls. Each function makes the calls as a user would, and is proved to return
-// true for every input.
+// Laws about several calls. Each function makes the calls as a user would, and its claims are
+// proved for every input.
 
 import ./errors { errors_in, is_part_of, is_valid_trace }
 import ./relearn { Learner }
@@ -93,4 +93,25 @@ pub fn gaps_never_clear_a_worse_run(start: Learner, bad: [F64?], later: [List<F6
   }
 
   learner.worse_runs > 0 and learner.best_commands == start.best_commands
+}
+
+// Takes a learner that has just retreated, by itself or by a call. Fewer worse runs than its
+// patience change neither its commands, its best ones, their score nor its gain.
+pub fn a_disturbance_never_undoes_a_retreat(edit learner: Learner, later: [List<F64?>]) {
+  spec start = old learner
+
+  proved require learner.awaits_baseline() and learner.worse_runs == 0
+  proved require later.size < learner.tuning.patience
+  proved require every trace in later {
+    is_valid_trace(trace, learner.task.target.size)
+      and learner.finds_worse(errors_in(learner.task.target, trace))
+  }
+
+  claim succeeds and learner.has_held_since(start) and learner.worse_runs == later.size
+
+  for at, trace in later {
+    invariant learner.has_held_since(start) and learner.worse_runs == at
+
+    _ = learner.record(:completed(trace))
+  }
 }

@@ -369,5 +369,18 @@ internal spec fn Learner.has_to_beat(self, run_errors: [F64?]) -> Bool {
 internal spec fn Learner.is_in_row_after(self, run_errors: [F64?]) -> Bool {
   (@row_errors is some(latest) and identical(latest, run_errors))
     and not @needs_baseline
-    and verdict_on(run_errors, @best_errors, @errors_to_beat, @tuning) == :worse
+    and @finds_worse(run_errors)
+}
+
+internal spec fn Learner.finds_worse(self, run_errors: [F64?]) -> Bool {
+  verdict_on(run_errors, @best_errors, @errors_to_beat, @tuning) == :worse
+}
+
+internal spec fn Learner.has_held_since(self, before: Learner) -> Bool {
+  identical(@task, before.task)
+    and identical(@tuning, before.tuning)
+    and identical(@commands, before.commands)
+    and identical(@best_commands, before.best_commands)
+    and identical(@best_errors, before.best_errors)
+    and identical(@errors_to_beat, before.errors_to_beat)
 }
