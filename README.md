@@ -43,7 +43,7 @@ This prints `0.0 2.5 5.0 5.0 2.5 0.0`, and then `repeating`, since the small err
 | `record(:aborted)` | Changes nothing. |
 | `report()` | Gives `:repeating(median error)`, `:noise(median size)` or `:unknown` for each sample. |
 | `best_commands`, `last_error` | The sequence to fall back on, and the last completed run's root mean square error. |
-| `retreat()` | Restores the best commands and halves the gain. Call it if the commands are why a run was aborted. |
+| `retreat()` | Restores the best commands, halves the gain and restarts the count of worse runs. Call it if the commands are why a run was aborted. |
 | `retune(tuning)` | Changes the settings, and keeps what has been learned. |
 
 An error is the target minus the measurement. A `Stretch` leaves out its `end`. Set the task's `wraps` if each run leads straight into the next, as days do. Every number has to be within ±1e100, so that its square fits in an F64. The package saves nothing, so to carry on after a restart, keep `best_commands` and the gain, and start a new learner from them.
@@ -52,13 +52,15 @@ If the task wraps, a run's first `delay` samples come from the run before, but t
 
 | Outcome | The run | The next commands |
 |-|-|-|
-| `:baseline` | set the error to beat, since it was the first, the first after a retreat, or another of the best commands that wasn't partial or worse | are corrected |
+| `:baseline` | set the error to beat, since it was the first, settled a retreat (see below), or was another of the best commands that wasn't partial or worse | are corrected |
 | `:improved` | beat the best, and is now the best | are corrected |
 | `:steady` | was no better, but within the tolerance | are corrected |
 | `:partial` | wasn't worse, but had too many gaps to become the best, or missed the place where a worse run went wrong | are corrected |
 | `:worse` | was worse than the best | stay, in case it was a passing disturbance |
 | `:retreated` | was worse once too often | are the best ones, and the gain is halved |
 | `:ignored` | was aborted | stay |
+
+After a retreat, the first completed run that isn't worse is the `:baseline`, whatever its gaps. Worse runs get the usual patience. The one that uses it up shows that the machine has changed, and is the `:baseline`, never another retreat.
 
 ## Tuning
 | Setting | Default | Meaning |
@@ -88,9 +90,9 @@ These hold for every input and every order of calls.
 **The best run, and retreats**
 - Each run gets the outcome in the table above, by the root mean square error over the samples that it shares with the best. NOTES.md has the rules for gaps.
 - A run is never `:improved` unless it was closer than the best at some sample, and never `:worse` or `:retreated` unless it was further off at one. For this, another run's error stands in where the best had a gap. The best commands are only ever replaced by those of an `:improved` run.
-- The worse run that uses up the patience has to cause a retreat, and no other run does. A partial or aborted run doesn't reset the count.
-- A run that starts a row of worse ones is never cleared by runs that differ from it only by having more gaps.
-- A retreat restores the best commands bit for bit, and halves the gain.
+- The worse run that uses up the patience has to cause a retreat, or be the `:baseline` if there has just been one. No other run causes a retreat. A `:partial` or aborted run doesn't reset the count.
+- Except just after a retreat, a run that starts a row of worse ones is never cleared by runs that differ from it only by having more gaps.
+- A retreat restores the best commands bit for bit, and halves the gain. After it, fewer than `patience` worse runs change neither the commands, the best commands, their score nor the gain.
 - End to end: if a run becomes the best, and the next `patience` runs are worse than it, its commands are back by the last of them. Runs that are further off than it never displace it, until its commands are run again. Both hold whatever gaps the runs have.
 
 **Missing samples**
@@ -99,7 +101,7 @@ These hold for every input and every order of calls.
 - A finding comes from just the errors that the latest runs measured at its sample. It's `:unknown` exactly when those are fewer than five, and otherwise `:repeating` exactly when one side of the target leads the other by more than 2√n. If they're all on one side, it's never `:noise`, and its median has their sign.
 
 ### Where the proofs stop
-- Each `:baseline` run replaces the best's score, and the first after a retreat does so however bad it is. So the best commands aren't proved to have the lowest error ever seen. Nor are they proved to be good where they weren't measured, which includes the last `delay` commands if the task wraps.
+- Each `:baseline` run replaces the best's score, and one that shows that the machine has changed does so however bad it is. A disturbance that lasts for `patience` runs after a retreat looks just the same. So the best commands aren't proved to have the lowest error ever seen. Nor are they proved to be good where they weren't measured, which includes the last `delay` commands if the task wraps.
 - Scores and corrections are as F64 arithmetic rounds them. The smoothed error is proved to be the exact weighted mean for whole numbers whose size, times (smoothing + 1)², is at most 1e15. For other numbers, the rounding of its sum is only tested.
 - What's proved about gaps in a correction is for a smoothing of up to 30 million.
 

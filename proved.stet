@@ -67,11 +67,13 @@ pub fn further_runs_never_displace_the_best(
 }
 
 // Takes a run that starts a row of worse ones. If later runs differ from it only by having more
-// gaps, then however many there are, the row goes on until a retreat, and the best is kept.
+// gaps, then however many there are, the row goes on until a retreat, and the best is kept. A row
+// just after a retreat is left out, since any run that isn't worse ends that one.
 pub fn gaps_never_clear_a_worse_run(start: Learner, bad: [F64?], later: [List<F64?>]) -> Bool {
   spec target = start.task.target
 
-  proved require start.worse_runs == 0 and is_valid_trace(bad, target.size)
+  proved require start.worse_runs == 0 and not start.awaits_baseline()
+  proved require is_valid_trace(bad, target.size)
   proved require every trace in later {
     is_valid_trace(trace, target.size) and is_part_of(trace, bad)
   }

@@ -15,3 +15,12 @@ test "so does the law about gaps" {
   expect gaps_never_clear_a_worse_run(learner, [1.0, 9.0], [[1.0, none], [1.0, none]])
   expect learner.record(:completed([1.0, 9.0])) == :worse
 }
+
+test "so does the law about a disturbance after a retreat" {
+  task = Task { target: [1.0, 1.0], first_commands: [0.0, 0.0], low: -9.0, high: 9.0 }
+  var learner = Learner(task, Tuning { gain: 0.5, delay: 0, patience: 3 })
+  _ = learner.record(:completed([0.0, 0.0]))
+  learner.retreat()
+  a_disturbance_never_undoes_a_retreat(edit learner, [[9.0, none], [1.0, -5.0]])
+  expect learner.commands == [0.0, 0.0] and learner.worse_runs == 2
+}

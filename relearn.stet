@@ -55,7 +55,7 @@ pub type Learner {
   pub readonly last_error: F64? = none,
   // How many runs in a row have been worse than the best, not counting partial or aborted ones.
   pub readonly worse_runs: Int = 0,
-  // Whether the next completed run is the first, or the first since a retreat.
+  // Whether the best commands have yet to be scored, since the start or the last retreat.
   needs_baseline: Bool = true,
   // The errors that the best run measured.
   best_errors: List<F64?>,
@@ -164,10 +164,9 @@ pub fn Learner.record(edit self, run: Run) -> Outcome fails TraceError {
   @history.push(run_errors)
   @history.remove_range(0, max(0, @history.size - @tuning.report_runs))
 
-  // If the best commands still do worse after a retreat, it's the machine that has changed. Holding
-  // runs to the old score would make every one of them worse from then on.
   verdict = @judge_run(run_errors)
-  if @needs_baseline or (@commands == @best_commands and verdict is :better | :similar) {
+  if (@needs_baseline and verdict != :worse)
+      or (@commands == @best_commands and verdict is :better | :similar) {
     @score_best(run_errors)
     @learn_from(run_errors)
     return :baseline
@@ -195,6 +194,13 @@ pub fn Learner.record(edit self, run: Run) -> Outcome fails TraceError {
       @row_errors = @with_row_errors(run_errors)
       @worse_runs += 1
       :worse
+    }
+    :worse if @needs_baseline => {
+      // The best commands keep doing worse, so it's the machine that has changed. Holding runs to
+      // the old score would make every one of them worse from now on.
+      @score_best(run_errors)
+      @learn_from(run_errors)
+      :baseline
     }
     :worse => {
       @retreat()
@@ -243,13 +249,14 @@ spec fn Learner.verdict_for(self, run_errors: [F64?]) -> Verdict {
 
 // The outcome that a completed run has earned.
 spec fn Learner.outcome_of(self, run_errors: [F64?]) -> Outcome {
-  if @needs_baseline { return :baseline }
   match @verdict_for(run_errors) {
+    :worse if @worse_runs + 1 < @tuning.patience => :worse
+    _ if @needs_baseline => :baseline
     :better | :similar if @commands == @best_commands => :baseline
     :better => :improved
     :similar => :steady
     :partial => :partial
-    :worse => if @worse_runs + 1 >= @tuning.patience { :retreated } else { :worse }
+    :worse => :retreated
   }
 }
 
@@ -272,7 +279,7 @@ spec fn Learner.has_scored(self, before: Learner, run_errors: [F64?], outcome: O
   best_errors = if outcome is :baseline | :improved { run_errors } else { before.best_errors }
   is_score_kept
     and identical(@best_errors, best_errors)
-    and @needs_baseline == (outcome == :retreated)
+    and @needs_baseline == (outcome == :retreated or (outcome == :worse and before.needs_baseline))
     and @worse_runs == worse_runs
     and (if @row_errors is some(latest) { identical(latest, before.latest_errors(run_errors)) })
     and identical(@last_error, some(typical_size(run_errors.filter_map(error => error))))

@@ -107,8 +107,8 @@ test "a gap after a passing disturbance causes no retreat, and the row ends once
 
 test "after a retreat, the best commands are scored afresh" {
   var learner = Learner(level, usual)
-  expect [1.0, 8.0, 8.0, 8.0, 6.0].map(error => learner.run_off_by(error))
-    == [:baseline, :worse, :retreated, :baseline, :improved]
+  expect [1.0, 8.0, 8.0, 8.0, 8.0, 6.0].map(error => learner.run_off_by(error))
+    == [:baseline, :worse, :retreated, :worse, :baseline, :improved]
 }
 
 test "a place that the best run missed is still watched" {

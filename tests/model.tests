@@ -11,7 +11,7 @@ data Model {
   best_run: Map<Int, F64> = Map(),
   best_errors: Map<Int, F64> = Map(),
   last_error: F64? = none,
-  runs_since_retreat: Int = 0,
+  has_baseline: Bool = false,
   worse_runs: Int = 0,
   row: List<Map<Int, F64>> = [],
   runs: List<Map<Int, F64>> = [],
@@ -29,7 +29,7 @@ fn Model.record(edit self, measured: [F64?]) -> Outcome {
   while @runs.size > @tuning.report_runs { @runs.remove(0) }
   @last_error = (errors.values().sum(error => error * error) / F64(errors.size)).sqrt()
   outcome = @outcome(errors)
-  @runs_since_retreat += 1
+  if outcome == :baseline { @has_baseline = true }
   if outcome == :retreated {
     @retreat()
   } else if outcome == :worse {
@@ -56,17 +56,18 @@ fn Model.record(edit self, measured: [F64?]) -> Outcome {
 fn Model.retreat(edit self) {
   @commands = @best
   @tuning.gain *= 0.5
-  @runs_since_retreat = 0
+  @has_baseline = false
   @worse_runs = 0
   @row.clear()
 }
 
 fn Model.outcome(self, errors: Map<Int, F64>) -> Outcome {
-  if @runs_since_retreat == 0 { return :baseline }
   if @is_worse(errors) {
-    return if @worse_runs + 1 >= @tuning.patience { :retreated } else { :worse }
+    if @worse_runs + 1 < @tuning.patience { return :worse }
+    return if @has_baseline { :retreated } else { :baseline }
   }
 
+  if not @has_baseline { return :baseline }
   if not errors.any((at, _) => @best_run.has(at)) { return :partial }
   count = errors.count((at, _) => @best_errors.has(at))
   if F64(count) / F64(@best_errors.size) < @tuning.min_coverage { return :partial }

@@ -34,3 +34,27 @@ test "one disturbed run just after a retreat doesn't lose the best commands" {
   expect runs_of(edit learner, [13.0]) == [:worse]
   expect learner.best_commands == [4.0; 4]
 }
+
+test "after a retreat, the worse run that uses up the patience is the baseline" {
+  var learner = Learner(tens, Tuning { ..usual, gain: 2.0 })
+  expect runs_of(edit learner, [2.0, 30.0, 30.0, -6.0, -6.0])
+    == [:baseline, :worse, :retreated, :worse, :baseline]
+  expect learner.tuning.gain == 1.0 and learner.commands == [16.0; 4]
+}
+
+test "after a retreat, a run that isn't worse is the baseline, whatever its gaps" {
+  var learner = just_retreated()
+  if each(false, true) {
+    expect learner.record(:completed([9.0, 9.0, 9.0, 2.0])) == :worse
+  }
+
+  expect learner.record(:completed([9.0, none, none, none])) == :baseline
+  expect learner.commands == [4.25, 4.0, 4.0, 4.0] and learner.worse_runs == 0
+}
+
+test "calling retreat restarts the count of worse runs" {
+  var learner = just_retreated()
+  expect runs_of(edit learner, [2.0]) == [:worse]
+  learner.retreat()
+  expect runs_of(edit learner, [2.0, 2.0]) == [:worse, :baseline]
+}
