@@ -189,6 +189,21 @@ test "an error floor keeps a year of noise from wearing the gain away" {
   expect learner.tuning.gain == 0.5
 }
 
+test "it learns a weakened machine, even after noise has worn the gain away" {
+  target = List.filled_by(24, at => 5.0 + 3.0 * (tau * F64(at) / 24.0).sin())
+  task = Task { target, first_commands: List.filled(24, 0.0), low: 0.0, high: 20.0 }
+  var learner = Learner(task, Tuning { gain: 0.5, delay: 0 })
+  var rng = random.new(each(1..=5))
+  for run in 0..750 {
+    response = if run < 700 { 1.0 } else { 0.8 }
+    measured = learner.commands.map(command => some(response * command + 0.1 * rng.normal()))
+    _ = learner.record(:completed(measured))
+  }
+
+  misses = List.filled_by(24, at => target[at] - 0.8 * learner.commands[at])
+  expect (misses.sum(miss => miss * miss) / 24.0).sqrt() < 0.1
+}
+
 test "the largest numbers that are accepted overflow nothing" {
   huge = each(1e100, -1e100)
   task = Task {

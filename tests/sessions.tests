@@ -58,3 +58,13 @@ test "calling retreat restarts the count of worse runs" {
   learner.retreat()
   expect runs_of(edit learner, [2.0, 2.0]) == [:worse, :baseline]
 }
+
+test "when the machine has changed, the gain that worked comes back, and is used at once" {
+  gain = each(0.5, -0.5)
+  var learner = just_retreated(gain)
+  expect runs_of(edit learner, [2.0]) == [:worse]
+  expect learner.record(:aborted) == :ignored
+  expect runs_of(edit learner, [2.0]) == [:baseline]
+  expect learner.tuning.gain == gain and learner.commands == [16.0 * gain; 4]
+  expect learner.best_commands == [8.0 * gain; 4] and learner.worse_runs == 0
+}
