@@ -2,8 +2,9 @@
 // proved for every input.
 
 import ./errors { errors_in, is_part_of, is_valid_trace }
-import ./relearn { Learner }
+import ./relearn { Learner, Outcome, Run, Task, Tuning }
 import ./scoring { is_further_off, is_worse_than }
+import ./tuning { is_no_stronger }
 
 // Takes a learner in any state, and a run that becomes its best, gaps or not. If the runs after
 // that are all worse than it, then within the patience the commands that it used are back.
@@ -115,5 +116,49 @@ pub fn a_disturbance_never_undoes_a_retreat(edit learner: Learner, later: [List<
     invariant learner.has_held_since(start) and learner.worse_runs == at
 
     _ = learner.record(:completed(trace))
+  }
+}
+
+// A learner beside its user's own record of the gain. There's a method for each call that changes a
+// learner, so the claims hold for every order of calls.
+pub type Session { learner: Learner, last_set: F64, worked: List<F64> = [] }
+  // The gain never changes sign by itself, and is never further from zero than it was last set.
+  claim is_no_stronger(@learner.tuning.gain, @last_set)
+  claim every gain in @worked { is_no_stronger(gain, @last_set) }
+
+pub fn Session.new(task: Task, tuning: Tuning) -> Session {
+  Session { learner: Learner(task, tuning), last_set: tuning.gain }
+}
+
+// When a run shows that the machine has changed, the largest gain that has worked comes back. If
+// none has, or the run shows no such thing, only a retreat changes the gain.
+pub fn Session.record(edit self, run: Run) -> Outcome {
+  spec start = old @learner
+
+  claim if succeeds {
+    spec gain = @learner.tuning.gain
+    if run is :completed(trace)
+        and start.finds_machine_changed(errors_in(start.task.target, trace))
+        and not @worked.is_empty() {
+      @worked.has(gain) and every other in @worked { other.abs() <= gain.abs() }
+    } else {
+      gain == if result == :retreated { start.tuning.gain / 2.0 } else { start.tuning.gain }
+    }
+  }
+
+  current = @learner.tuning.gain
+  outcome = @learner.record(run)
+  if outcome == :improved { @worked.push(current) }
+  outcome
+}
+
+pub fn Session.retreat(edit self) { @learner.retreat() }
+
+pub fn Session.retune(edit self, tuning: Tuning) {
+  current = @learner.tuning.gain
+  @learner.retune(tuning)
+  if tuning.gain != current {
+    @last_set = tuning.gain
+    @worked.clear()
   }
 }

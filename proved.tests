@@ -1,5 +1,3 @@
-import ./relearn { Task, Tuning }
-
 test "the laws apply to a real session" {
   task = Task { target: [1.0, 1.0], first_commands: [0.0, 0.0], low: -9.0, high: 9.0 }
   learner = Learner(task, Tuning { gain: 0.5, delay: 0 })

@@ -383,6 +383,10 @@ internal spec fn Learner.finds_worse(self, run_errors: [F64?]) -> Bool {
   verdict_on(run_errors, @best_errors, @errors_to_beat, @tuning) == :worse
 }
 
+internal spec fn Learner.finds_machine_changed(self, run_errors: [F64?]) -> Bool {
+  @needs_baseline and @finds_worse(run_errors) and @worse_runs + 1 >= @tuning.patience
+}
+
 internal spec fn Learner.has_held_since(self, before: Learner) -> Bool {
   identical(@task, before.task)
     and identical(@tuning, before.tuning)

@@ -73,3 +73,8 @@ pub spec fn Tuning.is_valid(self, length: Int) -> Bool {
     and @patience >= 1
     and @report_runs >= 5
 }
+
+// Whether a gain lies between zero and the other.
+pub spec fn is_no_stronger(gain: F64, other: F64) -> Bool {
+  0.0 <= gain <= other or other <= gain <= 0.0
+}
