@@ -1,7 +1,6 @@
 # Notes
 
 ## Open questions about the spec
-- **Should the gain come back after a retreat?** The spec only lowers it, so it never rises unless the caller sets it. With the default `error_floor` of 0, noise alone causes retreats on a short task: over 24 samples, a gain of 0.5 fell to 0.0002 in 100 runs. The alternative is a least gain, or one that rises again as runs improve.
 - **If the task wraps, whose are the first `delay` samples of a run?** They show the previous run's last commands, even if that run was aborted, but count here for the current ones. So a sequence can become the best before its last commands have been measured. The alternative is to judge each sequence a run late, or to hold it for two runs, which halves the pace.
 - **Should runs with many gaps ever become the best?** If every run misses more than `min_coverage` allows, the best stays at the first commands, and a retreat loses all that was learned. The alternative is to hold the commands until several runs have covered enough between them.
 
@@ -13,6 +12,7 @@
 5. When runs get worse, I get the best recorded sequence back exactly, with a lower gain.
 6. Input that's refused changes nothing.
 7. After a retreat, fewer than `patience` worse runs change neither my commands, my best sequence, its score nor my gain.
+8. The gain never changes sign by itself, and is never further from zero than I last set it.
 
 ## Other rules
 - Smoothing uses triangular weights, such as 1 2 3 2 1, shared among the samples that were measured.
@@ -28,6 +28,7 @@
 - During a row of worse runs, a run is judged again with its gaps filled by the row's latest errors. If that's worse, the run is `:partial`, and unless that's better, it isn't `:improved`. So if the place that went wrong is never measured again, learning goes on, but the best stays as it is until a retreat. No error from a row becomes a stand-in.
 - A row just after a retreat is different: the first completed run that isn't worse ends it as the `:baseline`, whatever its gaps.
 - Retuning doesn't break a row of worse runs. If it lowers `patience` to their number or below, the next worse run uses it up.
+- Retuning with the current gain doesn't count as setting it, so a larger one that worked can still come back. 0 and -0 are the same gain.
 - Nothing is learned from a worse run, but the report includes it. A retreat doesn't clear the report.
 - Only the latest `report_runs` runs are kept, so after that's raised, the report grows by a run at a time.
 - An error repeats if, of n measurements, one side of the target leads the other by more than 2√n. An error of exactly zero is on neither side. So over 19 runs or more, an error that's often exactly zero can repeat with a median of zero.

@@ -44,7 +44,7 @@ This prints `0.0 2.5 5.0 5.0 2.5 0.0`, and then `repeating`, since the small err
 | `report()` | Gives `:repeating(median error)`, `:noise(median size)` or `:unknown` for each sample. |
 | `best_commands`, `last_error` | The sequence to fall back on, and the last completed run's root mean square error. |
 | `retreat()` | Restores the best commands, halves the gain and restarts the count of worse runs. Call it if the commands are why a run was aborted. |
-| `retune(tuning)` | Changes the settings, and keeps what has been learned. |
+| `retune(tuning)` | Changes the settings, and keeps what has been learned. A gain other than the current one forgets the gains that have worked. |
 
 An error is the target minus the measurement. A `Stretch` leaves out its `end`. Set the task's `wraps` if each run leads straight into the next, as days do. Every number has to be within ±1e100, so that its square fits in an F64. The package saves nothing, so to carry on after a restart, keep `best_commands` and the gain, and start a new learner from them.
 
@@ -61,6 +61,8 @@ If the task wraps, a run's first `delay` samples come from the run before, but t
 | `:ignored` | was aborted | stay |
 
 After a retreat, the first completed run that isn't worse is the `:baseline`, whatever its gaps. Worse runs get the usual patience. The one that uses it up shows that the machine has changed, and is the `:baseline`, never another retreat.
+
+When the machine has changed, the gain goes back to the one furthest from zero that has worked, and that run's correction uses it. A gain has worked if it was the current one when a run was `:improved`. If none has, the gain stays. It never rises by itself otherwise.
 
 ## Tuning
 | Setting | Default | Meaning |
@@ -94,6 +96,10 @@ These hold for every input and every order of calls.
 - Except just after a retreat, a run that starts a row of worse ones is never cleared by runs that differ from it only by having more gaps.
 - A retreat restores the best commands bit for bit, and halves the gain. After it, fewer than `patience` worse runs change neither the commands, the best commands, their score nor the gain.
 - End to end: if a run becomes the best, and the next `patience` runs are worse than it, its commands are back by the last of them. Runs that are further off than it never displace it, until its commands are run again. Both hold whatever gaps the runs have.
+
+**The gain**
+- It never changes sign by itself, and is never further from zero than you last set it. Retuning with the current gain doesn't count as setting it.
+- A run that shows that the machine has changed brings back the largest gain that has worked since you last set it, if any has. Otherwise only a retreat or retuning changes it.
 
 **Missing samples**
 - In a correction, the smoothed error is divided by the weight of just the samples that were measured. A command stays as it is if none within its smoothing was.

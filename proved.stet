@@ -8,7 +8,7 @@ import ./tuning { is_no_stronger }
 
 // Takes a learner in any state, and a run that becomes its best, gaps or not. If the runs after
 // that are all worse than it, then within the patience the commands that it used are back.
-// The gain is halved too.
+// The gain that it left is halved too.
 pub fn worse_runs_bring_back_the_best(start: Learner, good: [F64?], later: [List<F64?>]) -> Bool {
   spec target = start.task.target
 
@@ -24,14 +24,16 @@ pub fn worse_runs_bring_back_the_best(start: Learner, good: [F64?], later: [List
   var learner = start
   if learner.record(:completed(good)) is not :baseline | :improved { return true }
 
+  gain = learner.tuning.gain
   for at, trace in later {
     invariant at < start.tuning.patience and learner.worse_runs == at
-    invariant identical(learner.tuning, start.tuning) and identical(learner.task.target, target)
+    invariant identical(learner.tuning, Tuning { ..start.tuning, gain })
+    invariant identical(learner.task.target, target)
     invariant learner.best_commands == start.commands
     invariant learner.has_to_beat(errors_in(target, good))
 
     if learner.record(:completed(trace)) == :retreated {
-      return learner.commands == start.commands and learner.tuning.gain == start.tuning.gain / 2.0
+      return learner.commands == start.commands and learner.tuning.gain == gain / 2.0
     }
   }
 
@@ -125,6 +127,7 @@ pub type Session { learner: Learner, last_set: F64, worked: List<F64> = [] }
   // The gain never changes sign by itself, and is never further from zero than it was last set.
   claim is_no_stronger(@learner.tuning.gain, @last_set)
   claim every gain in @worked { is_no_stronger(gain, @last_set) }
+  claim @learner.remembers_largest_of(@worked)
 
 pub fn Session.new(task: Task, tuning: Tuning) -> Session {
   Session { learner: Learner(task, tuning), last_set: tuning.gain }
@@ -147,6 +150,7 @@ pub fn Session.record(edit self, run: Run) -> Outcome {
   }
 
   current = @learner.tuning.gain
+  prove is_no_stronger(current / 2.0, current)
   outcome = @learner.record(run)
   if outcome == :improved { @worked.push(current) }
   outcome

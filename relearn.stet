@@ -12,8 +12,8 @@ import ./errors {
 }
 import ./findings { finding_of }
 import ./scoring { Verdict, is_nowhere_further, judge, root_mean_square, typical_size, verdict_on }
-import ./task
-import ./tuning
+import ./task { is_usable }
+import ./tuning { is_no_stronger }
 
 pub type Task = task.Task
 pub type Stretch = task.Stretch
@@ -45,7 +45,7 @@ pub type Outcome =
 
 pub type Learner {
   pub readonly task: Task,
-  // This holds the current gain, which each retreat lowers.
+  // This holds the current gain, which a retreat lowers and a change in the machine can restore.
   pub readonly tuning: Tuning,
   // The commands to use for the next run.
   pub readonly commands: List<F64>,
@@ -57,6 +57,8 @@ pub type Learner {
   pub readonly worse_runs: Int = 0,
   // Whether the best commands have yet to be scored, since the start or the last retreat.
   needs_baseline: Bool = true,
+  // The largest gain that was current when a run improved, since the caller last changed the gain.
+  working_gain: F64? = none,
   // The errors that the best run measured.
   best_errors: List<F64?>,
   // The same with the gaps filled from other runs, since otherwise the commands could go wrong
@@ -68,6 +70,7 @@ pub type Learner {
   history: List<List<F64?>> = [],
 }
   claim @task.is_valid() and @tuning.is_valid(@task.target.size)
+  claim if @working_gain is some(gain) { is_usable(gain) and is_no_stronger(@tuning.gain, gain) }
   claim @worse_runs >= 0 and (@row_errors is none) == (@worse_runs == 0)
   claim if @needs_baseline { identical(@commands, @best_commands) }
   claim if @row_errors is some(latest) { latest.size == @task.target.size }
@@ -92,6 +95,7 @@ pub fn Learner.new(take task: Task, tuning: Tuning) -> Learner fails TaskError |
       and result.last_error is none
       and result.worse_runs == 0
       and result.needs_baseline
+      and result.working_gain is none
   }
 
   task.check()
@@ -119,8 +123,18 @@ pub fn Learner.record(edit self, run: Run) -> Outcome fails TraceError {
 
   claim if succeeds and result == :retreated {
     @has_retreated_from(old self) and old @worse_runs + 1 >= @tuning.patience
+  } else if succeeds
+      and run is :completed(trace)
+      and (old self).finds_machine_changed(errors_in(@task.target, trace)) {
+    identical(@tuning, Tuning { ..old @tuning, gain: @working_gain else old @tuning.gain })
   } else {
     identical(@tuning, old @tuning)
+  }
+
+  claim if succeeds and result == :improved and old @working_gain is none {
+    identical(@working_gain, some(@tuning.gain))
+  } else {
+    identical(@working_gain, old @working_gain)
   }
 
   claim if succeeds and result == :worse {
@@ -174,6 +188,8 @@ pub fn Learner.record(edit self, run: Run) -> Outcome fails TraceError {
 
   match verdict {
     :better => {
+      // The gain never passes the first one that worked, so that's the largest.
+      if @working_gain is none { @working_gain = @tuning.gain }
       @best_commands = @commands
       @score_best(run_errors)
       @learn_from(run_errors)
@@ -197,7 +213,9 @@ pub fn Learner.record(edit self, run: Run) -> Outcome fails TraceError {
     }
     :worse if @needs_baseline => {
       // The best commands keep doing worse, so it's the machine that has changed. Holding runs to
-      // the old score would make every one of them worse from now on.
+      // the old score would make every one of them worse from now on, and retreats may have left
+      // too little gain to learn the change.
+      if @working_gain is some(gain) { @tuning.gain = gain }
       @score_best(run_errors)
       @learn_from(run_errors)
       :baseline
@@ -335,12 +353,18 @@ spec fn Learner.has_retreated_from(self, before: Learner) -> Bool {
     and identical(@tuning, Tuning { ..before.tuning, gain: before.tuning.gain / 2.0 })
 }
 
-// Changes the settings for later runs, and keeps what has been learned.
+// Changes the settings for later runs, and keeps what has been learned. But a gain other than the
+// current one forgets the gains that worked, so that none of them can override it.
 pub fn Learner.retune(edit self, tuning: Tuning) fails TuningError {
   claim succeeds == tuning.is_valid(@task.target.size)
-  claim identical(self, if succeeds { Learner { ..old self, tuning } } else { old self })
+  claim if fails { identical(self, old self) }
+  claim if succeeds {
+    spec working_gain = if tuning.gain == old @tuning.gain { old @working_gain } else { none }
+    identical(self, Learner { ..old self, tuning, working_gain })
+  }
 
   tuning.check(@task.target.size)
+  if tuning.gain != @tuning.gain { @working_gain = none }
   @tuning = tuning
 }
 
@@ -385,6 +409,11 @@ internal spec fn Learner.finds_worse(self, run_errors: [F64?]) -> Bool {
 
 internal spec fn Learner.finds_machine_changed(self, run_errors: [F64?]) -> Bool {
   @needs_baseline and @finds_worse(run_errors) and @worse_runs + 1 >= @tuning.patience
+}
+
+internal spec fn Learner.remembers_largest_of(self, gains: [F64]) -> Bool {
+  largest = @working_gain else return gains.is_empty()
+  gains.has(largest) and every gain in gains { gain.abs() <= largest.abs() }
 }
 
 internal spec fn Learner.has_held_since(self, before: Learner) -> Bool {

@@ -12,6 +12,7 @@ data Model {
   best_errors: Map<Int, F64> = Map(),
   last_error: F64? = none,
   has_baseline: Bool = false,
+  gains_that_worked: List<F64> = [],
   worse_runs: Int = 0,
   row: List<Map<Int, F64>> = [],
   runs: List<Map<Int, F64>> = [],
@@ -29,7 +30,14 @@ fn Model.record(edit self, measured: [F64?]) -> Outcome {
   while @runs.size > @tuning.report_runs { @runs.remove(0) }
   @last_error = (errors.values().sum(error => error * error) / F64(errors.size)).sqrt()
   outcome = @outcome(errors)
-  if outcome == :baseline { @has_baseline = true }
+  if outcome == :improved { @gains_that_worked.push(@tuning.gain) }
+  if outcome == :baseline {
+    @has_baseline = true
+    if @is_worse(errors) and @gains_that_worked.max_by(gain => gain.abs()) is some(largest) {
+      @tuning.gain = largest
+    }
+  }
+
   if outcome == :retreated {
     @retreat()
   } else if outcome == :worse {
@@ -59,6 +67,11 @@ fn Model.retreat(edit self) {
   @has_baseline = false
   @worse_runs = 0
   @row.clear()
+}
+
+fn Model.retune(edit self, tuning: Tuning) {
+  if tuning.gain != @tuning.gain { @gains_that_worked.clear() }
+  @tuning = tuning
 }
 
 fn Model.outcome(self, errors: Map<Int, F64>) -> Outcome {
@@ -170,6 +183,7 @@ type Step =
   | abort
   | retreat
   | retune(Settings)
+  | retune_keeping_gain(Settings)
   | bad_run(Position)
   | bad_retune(Settings)
 
@@ -240,7 +254,12 @@ fn step_in_both(edit learner: Learner, edit model: Model, step: Step) {
     }
     :retune(settings) => {
       learner.retune(settings.tuning(length))
-      model.tuning = settings.tuning(length)
+      model.retune(settings.tuning(length))
+    }
+    :retune_keeping_gain(settings) => {
+      tuning = Tuning { ..settings.tuning(length), gain: model.tuning.gain }
+      learner.retune(tuning)
+      model.retune(tuning)
     }
     :bad_run(at) => {
       var measured = List.filled(length, some(0.0))
@@ -278,7 +297,8 @@ test "it agrees over a long session" (setup: Setup, changes: List<Settings>, see
   var learner = Learner(model.task, model.tuning)
   for _ in 0..60 {
     if rng.chance(0.15) and rng.choice(changes) is some(settings) {
-      step_in_both(edit learner, edit model, :retune(settings))
+      step: Step = if rng.chance(0.5) { :retune(settings) } else { :retune_keeping_gain(settings) }
+      step_in_both(edit learner, edit model, step)
     }
 
     spread = 1 + rng.below(6)
