@@ -103,3 +103,19 @@ test "retuning that's refused, or keeps the current gain, forgets none" {
   expect runs_of(edit learner, [2.0]) == [:baseline]
   expect learner.tuning.gain == 0.5 and learner.commands == [8.0; 4]
 }
+
+test "if the task wraps, the reading that an aborted run leaves in the next teaches nothing" {
+  var learner = Learner(Task { ..tens, wraps: true }, Tuning { ..usual, delay: 1 })
+  expect runs_of(edit learner, [2.0]) == [:baseline]
+  expect learner.record(:aborted) == :ignored
+  if each(false, true) {
+    before = learner
+    expect learner.record(:completed([0.0, none, none, none])) fails :nothing_measured
+    expect learner == before
+  }
+
+  expect learner.record(:completed([0.0, 9.0, 9.0, 9.0])) == :partial
+  expect learner.commands == [4.5, 4.5, 4.5, 4.0] and learner.last_error == 1.0
+  expect runs_of(edit learner, [9.0]) == [:improved]
+  expect learner.commands == [5.0, 5.0, 5.0, 4.5]
+}
