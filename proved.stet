@@ -121,6 +121,42 @@ pub fn a_disturbance_never_undoes_a_retreat(edit learner: Learner, later: [List<
   }
 }
 
+// What a caller can do between two completed runs.
+pub type Call = abort | retreat | retune(Tuning)
+
+fn make_call(edit learner: Learner, call: Call) {
+  match call {
+    :abort => _ = learner.record(:aborted)
+    :retreat => learner.retreat()
+    :retune(tuning) => learner.retune(tuning) catch _ {}
+  }
+}
+
+// Takes two copies of a learner whose task wraps. One has an aborted run, and then any trace. The
+// other is given that trace with its first delay samples missing. They end up the same, so those
+// readings affect nothing, and the aborted run has no other effect.
+pub fn an_aborted_run_only_leaves_gaps(
+  start: Learner,
+  between: [Call],
+  trace: [F64?],
+) -> ProofOnly<Bool> {
+  proved require start.task.wraps
+
+  claim if succeeds { result }
+
+  var learner = start, twin = start
+  _ = learner.record(:aborted)
+  for call in between {
+    make_call(edit learner, call)
+    make_call(edit twin, call)
+  }
+
+  delay = twin.tuning.delay
+  with_gaps = List.filled_by(trace.size, at => if at < delay { none } else { trace[at] })
+  is_same_outcome = learner.record(:completed(trace)) == twin.record(:completed(with_gaps))
+  proof_only(is_same_outcome and identical(learner, twin))
+}
+
 // A learner beside its user's own record of the gain. There's a method for each call that changes a
 // learner, so the claims hold for every order of calls.
 pub type Session { learner: Learner, last_set: F64, worked: List<F64> = [] }
