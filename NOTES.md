@@ -1,14 +1,13 @@
 # Notes
 
 ## Open questions about the spec
-- **If the task wraps, whose are the first `delay` samples of a run?** They show the previous run's last commands, even if that run was aborted, but count here for the current ones. So a sequence can become the best before its last commands have been measured. The alternative is to judge each sequence a run late, or to hold it for two runs, which halves the pace.
 - **Should runs with many gaps ever become the best?** If every run misses more than `min_coverage` allows, the best stays at the first commands, and a retreat loses all that was learned. The alternative is to hold the commands until several runs have covered enough between them.
 
 ## Rules that must always hold
 1. The commands always have the length that I started with, and each is within my limits.
 2. A stretch that I locked never changes.
 3. A missing sample never counts as zero error: not in a correction, not in a run's score, and not in the report.
-4. An aborted run teaches nothing.
+4. An aborted run teaches nothing. On a task that wraps, the valid readings that it leaves in the next trace never affect a command, a score or the report.
 5. When runs get worse, I get the best recorded sequence back exactly, with a lower gain.
 6. Input that's refused changes nothing.
 7. After a retreat, fewer than `patience` worse runs change neither my commands, my best sequence, its score nor my gain.
@@ -19,6 +18,7 @@
 - A command whose sample is missing is corrected from its neighbors within the smoothing, and stays as it is if they're missing too. If the sample is never measured, nothing checks that guess, and near a step in the target it can end up wrong by the size of the step.
 - A command that's locked, or is at a limit that its own error pushes against, stays as it is, and its error isn't spread to its neighbors.
 - Unless the task wraps, the last `delay` commands never change, and the first `delay` errors correct nothing.
+- After an aborted run on a task that wraps, a refused trace, `retreat()` and retuning all leave the next accepted trace's first `delay` samples missing. A trace that this leaves empty is refused as `:nothing_measured`.
 - Errors that can't be corrected still count in a run's score and in the report.
 - A run is compared with the best by root mean square error, over the samples that both have. A tie keeps the older best. So a run can be `:improved` though its `last_error` is higher.
 - An error under about 1e-162 adds nothing to a score, since its square is too small for an F64.

@@ -39,8 +39,8 @@ This prints `0.0 2.5 5.0 5.0 2.5 0.0`, and then `repeating`, since the small err
 |-|-|
 | `Learner(task, tuning)` | Starts from the task's first commands, or fails with a `TaskError` or a `TuningError`. |
 | `commands` | The sequence to run next. |
-| `record(:completed(measured))` | Learns from a run of `commands`, and returns an outcome. It fails with a `TraceError` if the trace has the wrong length, holds NaN or has no samples at all. |
-| `record(:aborted)` | Changes nothing. |
+| `record(:completed(measured))` | Learns from a run of `commands`, and returns an outcome. It fails with a `TraceError` if the trace has the wrong length, holds NaN or has no samples that count. |
+| `record(:aborted)` | Teaches nothing. If the task wraps, the next accepted trace's first `delay` samples show the aborted run, so they count as missing, by the delay in force then. They still have to be valid. |
 | `report()` | Gives `:repeating(median error)`, `:noise(median size)` or `:unknown` for each sample. |
 | `best_commands`, `last_error` | The sequence to fall back on, and the last completed run's root mean square error. |
 | `retreat()` | Restores the best commands, halves the gain and restarts the count of worse runs. Call it if the commands are why a run was aborted. |
@@ -48,7 +48,7 @@ This prints `0.0 2.5 5.0 5.0 2.5 0.0`, and then `repeating`, since the small err
 
 An error is the target minus the measurement. A `Stretch` leaves out its `end`. Set the task's `wraps` if each run leads straight into the next, as days do. Every number has to be within ±1e100, so that its square fits in an F64. The package saves nothing, so to carry on after a restart, keep `best_commands` and the gain, and start a new learner from them.
 
-If the task wraps, a run's first `delay` samples come from the run before, but the learner credits them to the current commands. So the last commands are corrected a run late, and may be worse in a new best than in the old one. To avoid that, run each sequence twice and record only the second run. If a sample can never be measured, lock its command, which otherwise follows its neighbors' errors unchecked.
+If the task wraps, a run's first `delay` samples come from the run before, but unless that was aborted, the learner credits them to the current commands. So the last commands are corrected a run late, and may be worse in a new best than in the old one. To avoid that, run each sequence twice and record only the second run. If a sample can never be measured, lock its command, which otherwise follows its neighbors' errors unchecked.
 
 | Outcome | The run | The next commands |
 |-|-|-|
@@ -81,11 +81,12 @@ The report is a sign test: an error repeats if it's on one side of the target mo
 A run takes time in proportion to its length plus that of each locked stretch, whatever the smoothing. A million samples take about 0.1 s a run, and 200 MB.
 
 ## What's proved
-These hold for every input and every order of calls.
+These hold for every input and every order of calls. In all of them, a reading that an aborted run left counts as a gap.
 
 **The commands**
 - The next commands and the best commands always have the target's length and stay within the limits. In a locked stretch, they're the first commands, bit for bit.
-- An aborted run, a refused trace and a refused tuning change nothing at all. Valid input is never refused.
+- A refused trace and a refused tuning change nothing at all. Valid input is never refused, apart from a trace that holds only what an aborted run left.
+- If the task doesn't wrap, an aborted run changes nothing at all. If it does, the next accepted trace leaves the learner exactly as if you had passed its first `delay` samples as missing, and recorded no aborted run.
 - In a correction, each command that can move does so by the gain times its shifted, smoothed error, up to its limit. The others stay as they are.
 - No index or integer sum can panic.
 

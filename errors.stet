@@ -15,22 +15,29 @@ TraceError is Shown {
   }
 }
 
-pub fn errors_of(target: [F64], measured: [F64?]) -> List<F64?> fails TraceError {
-  claim succeeds == is_valid_trace(measured, target.size)
+// The samples before start have to be valid, but count as missing.
+pub fn errors_of(target: [F64], measured: [F64?], start: Size) -> List<F64?> fails TraceError {
+  spec counted = with_gaps_before(measured, start)
+
+  proved require start <= target.size
+
+  claim succeeds == (is_valid_trace(measured, target.size) and is_valid_trace(counted, target.size))
   claim if succeeds {
     result.size == target.size
-      and every at, error in result { (error is none) == (measured[at] is none) }
+      and every at, error in result { (error is none) == (counted[at] is none) }
   }
 
-  claim if succeeds { identical(result, errors_in(target, measured)) }
+  claim if succeeds { identical(result, errors_in(target, counted)) }
 
   if measured.size != target.size { fail :wrong_sample_count(target.size) }
   for at, sample in measured {
     if sample is some(value) and not is_usable(value) { fail :unusable_sample(at) }
   }
 
-  if measured.all(sample => sample is none) { fail :nothing_measured }
-  List.filled_by(target.size, at => measured[at].map(value => target[at] - value))
+  if measured[start..].all(sample => sample is none) { fail :nothing_measured }
+  List.filled_by(target.size, at => {
+    if at < start { none } else { measured[at].map(value => target[at] - value) }
+  })
 }
 
 pub fn with_gaps_filled(errors: [F64?], others: [F64?]) -> List<F64?> {
@@ -47,6 +54,12 @@ pub spec fn is_valid_trace(measured: [F64?], length: Int) -> Bool {
     and every sample in measured {
       if sample is some(value) { -1e100 <= value <= 1e100 }
     }
+}
+
+pub spec fn with_gaps_before(measured: [F64?], start: Int) -> [F64?] {
+  claim result.size == measured.size
+
+  range_list(0, measured.size).map(at => if at < start { none } else { measured[at] })
 }
 
 pub spec fn errors_in(target: [F64], measured: [F64?]) -> [F64?] {

@@ -13,10 +13,10 @@ pub fn worse_runs_bring_back_the_best(start: Learner, good: [F64?], later: [List
   spec target = start.task.target
 
   proved require later.size == start.tuning.patience
-  proved require is_valid_trace(good, target.size)
+  proved require start.accepts(good)
   proved require every trace in later {
     is_valid_trace(trace, target.size)
-      and is_worse_than(errors_in(target, trace), errors_in(target, good), start.tuning)
+      and is_worse_than(errors_in(target, trace), start.errors_for(good), start.tuning)
   }
 
   claim succeeds and result
@@ -30,7 +30,7 @@ pub fn worse_runs_bring_back_the_best(start: Learner, good: [F64?], later: [List
     invariant identical(learner.tuning, Tuning { ..start.tuning, gain })
     invariant identical(learner.task.target, target)
     invariant learner.best_commands == start.commands
-    invariant learner.has_to_beat(errors_in(target, good))
+    invariant learner.has_to_beat(start.errors_for(good)) and learner.counts_every_sample()
 
     if learner.record(:completed(trace)) == :retreated {
       return learner.commands == start.commands and learner.tuning.gain == gain / 2.0
@@ -49,10 +49,10 @@ pub fn further_runs_never_displace_the_best(
 ) -> Bool {
   spec target = start.task.target
 
-  proved require is_valid_trace(good, target.size)
+  proved require start.accepts(good)
   proved require every trace in later {
     is_valid_trace(trace, target.size)
-      and is_further_off(errors_in(target, trace), errors_in(target, good))
+      and is_further_off(errors_in(target, trace), start.errors_for(good))
   }
 
   claim succeeds and result
@@ -61,7 +61,8 @@ pub fn further_runs_never_displace_the_best(
   if learner.record(:completed(good)) is not :baseline | :improved { return true }
 
   for trace in later {
-    invariant learner.has_to_beat(errors_in(target, good)) or learner.awaits_baseline()
+    invariant learner.has_to_beat(start.errors_for(good)) or learner.awaits_baseline()
+    invariant learner.counts_every_sample()
 
     if learner.record(:completed(trace)) == :baseline { break }
   }
@@ -76,9 +77,9 @@ pub fn gaps_never_clear_a_worse_run(start: Learner, bad: [F64?], later: [List<F6
   spec target = start.task.target
 
   proved require start.worse_runs == 0 and not start.awaits_baseline()
-  proved require is_valid_trace(bad, target.size)
+  proved require start.accepts(bad)
   proved require every trace in later {
-    is_valid_trace(trace, target.size) and is_part_of(trace, bad)
+    is_valid_trace(trace, target.size) and is_part_of(trace, start.counted_samples(bad))
   }
 
   claim succeeds and result
@@ -89,9 +90,9 @@ pub fn gaps_never_clear_a_worse_run(start: Learner, bad: [F64?], later: [List<F6
   for trace in later {
     invariant identical(learner.task.target, target)
       and learner.best_commands == start.best_commands
-    invariant learner.is_in_row_after(errors_in(target, bad))
+    invariant learner.is_in_row_after(start.errors_for(bad)) and learner.counts_every_sample()
 
-    prove is_part_of(errors_in(target, trace), errors_in(target, bad))
+    prove is_part_of(errors_in(target, trace), start.errors_for(bad))
     if learner.record(:completed(trace)) == :retreated {
       return learner.commands == start.best_commands
     }
@@ -107,15 +108,20 @@ pub fn a_disturbance_never_undoes_a_retreat(edit learner: Learner, later: [List<
 
   proved require learner.awaits_baseline() and learner.worse_runs == 0
   proved require later.size < learner.tuning.patience
-  proved require every trace in later {
-    is_valid_trace(trace, learner.task.target.size)
-      and learner.finds_worse(errors_in(learner.task.target, trace))
+  proved require every at, trace in later {
+    spec target = learner.task.target
+    if at == 0 {
+      learner.accepts(trace) and learner.finds_worse(learner.errors_for(trace))
+    } else {
+      is_valid_trace(trace, target.size) and learner.finds_worse(errors_in(target, trace))
+    }
   }
 
   claim succeeds and learner.has_held_since(start) and learner.worse_runs == later.size
 
   for at, trace in later {
     invariant learner.has_held_since(start) and learner.worse_runs == at
+    invariant learner.counts_every_sample() == (at > 0 or start.counts_every_sample())
 
     _ = learner.record(:completed(trace))
   }
@@ -147,12 +153,15 @@ pub fn an_aborted_run_only_leaves_gaps(
   var learner = start, twin = start
   _ = learner.record(:aborted)
   for call in between {
+    invariant learner.is_after_abort_of(twin)
+
     make_call(edit learner, call)
     make_call(edit twin, call)
   }
 
   delay = twin.tuning.delay
   with_gaps = List.filled_by(trace.size, at => if at < delay { none } else { trace[at] })
+  prove identical(learner.errors_for(trace), twin.errors_for(with_gaps))
   is_same_outcome = learner.record(:completed(trace)) == twin.record(:completed(with_gaps))
   proof_only(is_same_outcome and identical(learner, twin))
 }
@@ -177,7 +186,7 @@ pub fn Session.record(edit self, run: Run) -> Outcome {
   claim if succeeds {
     spec gain = @learner.tuning.gain
     if run is :completed(trace)
-        and start.finds_machine_changed(errors_in(start.task.target, trace))
+        and start.finds_machine_changed(start.errors_for(trace))
         and not @worked.is_empty() {
       @worked.has(gain) and every other in @worked { other.abs() <= gain.abs() }
     } else {

@@ -8,7 +8,8 @@ must only panic explicitly
 
 import ./correction { corrected, is_correction }
 import ./errors {
-  errors_in, errors_of, is_filled_from, is_part_of, is_valid_trace, with_gaps_filled,
+  errors_in, errors_of, is_filled_from, is_part_of, is_valid_trace, with_gaps_before,
+  with_gaps_filled,
 }
 import ./findings { finding_of }
 import ./scoring { Verdict, is_nowhere_further, judge, root_mean_square, typical_size, verdict_on }
@@ -40,7 +41,7 @@ pub type Outcome =
   | worse
   // Too many runs were worse, so the best commands are back and the gain is halved.
   | retreated
-  // It was aborted, and nothing has changed.
+  // It was aborted, and nothing was learned.
   | ignored
 
 pub type Learner {
@@ -57,6 +58,8 @@ pub type Learner {
   pub readonly worse_runs: Int = 0,
   // Whether the best commands have yet to be scored, since the start or the last retreat.
   needs_baseline: Bool = true,
+  // Whether the next trace begins by showing an aborted run, as it does if the task wraps.
+  follows_abort: Bool = false,
   // The largest gain that was current when a run improved, since the caller last changed the gain.
   working_gain: F64? = none,
   // The errors that the best run measured.
@@ -71,6 +74,7 @@ pub type Learner {
 }
   claim @task.is_valid() and @tuning.is_valid(@task.target.size)
   claim if @working_gain is some(gain) { is_usable(gain) and is_no_stronger(@tuning.gain, gain) }
+  claim if @follows_abort { @task.wraps }
   claim @worse_runs >= 0 and (@row_errors is none) == (@worse_runs == 0)
   claim if @needs_baseline { identical(@commands, @best_commands) }
   claim if @row_errors is some(latest) { latest.size == @task.target.size }
@@ -95,6 +99,7 @@ pub fn Learner.new(take task: Task, tuning: Tuning) -> Learner fails TaskError |
       and result.last_error is none
       and result.worse_runs == 0
       and result.needs_baseline
+      and not result.follows_abort
       and result.working_gain is none
   }
 
@@ -110,10 +115,19 @@ pub fn Learner.new(take task: Task, tuning: Tuning) -> Learner fails TaskError |
   }
 }
 
-// Takes the result of running the current commands, and works out the next ones.
+// Takes the result of running the current commands, and works out the next ones. If the task
+// wraps, the first delay samples after an aborted run show that run, so they count as missing.
 pub fn Learner.record(edit self, run: Run) -> Outcome fails TraceError {
-  claim fails == (run is :completed(trace) and not is_valid_trace(trace, @task.target.size))
-  claim if fails or run is :aborted { identical(self, old self) }
+  claim fails == (run is :completed(trace) and not (old self).accepts(trace))
+  claim if fails { identical(self, old self) }
+  claim if run is :aborted {
+    identical(
+      self,
+      if @task.wraps { Learner { ..old self, follows_abort: true } } else { old self },
+    )
+  }
+
+  claim if succeeds and run is :completed(_) { not @follows_abort }
   claim if succeeds { (result == :ignored) == (run is :aborted) }
 
   // The best sequence is only ever replaced by one that was just run.
@@ -125,7 +139,7 @@ pub fn Learner.record(edit self, run: Run) -> Outcome fails TraceError {
     @has_retreated_from(old self) and old @worse_runs + 1 >= @tuning.patience
   } else if succeeds
       and run is :completed(trace)
-      and (old self).finds_machine_changed(errors_in(@task.target, trace)) {
+      and (old self).finds_machine_changed((old self).errors_for(trace)) {
     identical(@tuning, Tuning { ..old @tuning, gain: @working_gain else old @tuning.gain })
   } else {
     identical(@tuning, old @tuning)
@@ -144,18 +158,18 @@ pub fn Learner.record(edit self, run: Run) -> Outcome fails TraceError {
   }
 
   claim if succeeds and run is :completed(trace) {
-    result == (old self).outcome_of(errors_in(@task.target, trace))
-      and @has_scored(old self, errors_in(@task.target, trace), result)
+    result == (old self).outcome_of((old self).errors_for(trace))
+      and @has_scored(old self, (old self).errors_for(trace), result)
   }
 
   claim if succeeds and run is :completed(trace) and result is not :worse | :retreated {
-    is_correction(@commands, @task, @tuning, old @commands, errors_in(@task.target, trace))
+    is_correction(@commands, @task, @tuning, old @commands, (old self).errors_for(trace))
   }
 
   // Every completed run is kept for the report with its gaps, and only the oldest are forgotten.
   claim if succeeds and run is :completed(trace) {
     @history.size == min(old @history.size + 1, @tuning.report_runs)
-      and identical(@history[@history.size - 1], errors_in(@task.target, trace))
+      and identical(@history[@history.size - 1], (old self).errors_for(trace))
       and identical(
         @history[..@history.size - 1],
         (old @history)[old @history.size + 1 - @history.size..],
@@ -165,15 +179,27 @@ pub fn Learner.record(edit self, run: Run) -> Outcome fails TraceError {
   // The best sequence never gives way to a run that was nowhere closer to the target, and a run
   // that was nowhere further off never counts toward a retreat.
   claim if succeeds and run is :completed(trace) {
-    spec missed_by = errors_in(@task.target, trace)
+    spec missed_by = (old self).errors_for(trace)
     (if is_nowhere_further(old @errors_to_beat, missed_by) { result != :improved })
       and if is_nowhere_further(missed_by, old @errors_to_beat) {
         result is not :worse | :retreated
       }
   }
 
-  :completed(measured) = run else return :ignored
-  run_errors = errors_of(@task.target, measured)
+  :completed(measured) = run else {
+    @follows_abort = @task.wraps
+    return :ignored
+  }
+
+  run_errors = errors_of(@task.target, measured, if @follows_abort { @tuning.delay } else { 0 })
+  @follows_abort = false
+  @record_errors(run_errors)
+}
+
+// This never sees the trace, so a reading that was left out can't affect anything.
+fn Learner.record_errors(edit self, run_errors: [F64?]) -> Outcome {
+  proved require run_errors.size == @task.target.size
+
   @last_error = root_mean_square(run_errors)
   @history.push(run_errors)
   @history.remove_range(0, max(0, @history.size - @tuning.report_runs))
@@ -225,6 +251,20 @@ pub fn Learner.record(edit self, run: Run) -> Outcome fails TraceError {
       :retreated
     }
   }
+}
+
+// A trace, with gaps in place of any readings that an aborted run left in it.
+internal spec fn Learner.counted_samples(self, trace: [F64?]) -> [F64?] {
+  if @follows_abort { with_gaps_before(trace, @tuning.delay) } else { trace }
+}
+
+internal spec fn Learner.accepts(self, trace: [F64?]) -> Bool {
+  is_valid_trace(trace, @task.target.size)
+    and is_valid_trace(@counted_samples(trace), @task.target.size)
+}
+
+internal spec fn Learner.errors_for(self, trace: [F64?]) -> [F64?] {
+  errors_in(@task.target, @counted_samples(trace))
 }
 
 // A gap doesn't show that an error has gone. So to end a row of worse runs, a run also has to pass
@@ -392,6 +432,12 @@ spec fn Learner.recent_errors(self, at: Int) -> [F64] {
 
 // These are for proved.stet, which can't name a private field.
 internal spec fn Learner.awaits_baseline(self) -> Bool { @needs_baseline }
+
+internal spec fn Learner.counts_every_sample(self) -> Bool { not @follows_abort }
+
+internal spec fn Learner.is_after_abort_of(self, twin: Learner) -> Bool {
+  twin.task.wraps and identical(self, Learner { ..twin, follows_abort: true })
+}
 
 internal spec fn Learner.has_to_beat(self, run_errors: [F64?]) -> Bool {
   identical(@best_errors, run_errors) and not @needs_baseline

@@ -12,6 +12,7 @@ data Model {
   best_errors: Map<Int, F64> = Map(),
   last_error: F64? = none,
   has_baseline: Bool = false,
+  was_aborted: Bool = false,
   gains_that_worked: List<F64> = [],
   worse_runs: Int = 0,
   row: List<Map<Int, F64>> = [],
@@ -20,12 +21,18 @@ data Model {
 
 fn Model.length(self) -> Int { @task.target.size }
 
+fn Model.counted(self, measured: [F64?]) -> List<F64?> {
+  if not (@task.wraps and @was_aborted) { return measured }
+  List<F64?>.filled(@tuning.delay, none) + measured[@tuning.delay..]
+}
+
 fn Model.record(edit self, measured: [F64?]) -> Outcome {
   var errors = Map<Int, F64>()
-  for at, sample in measured {
+  for at, sample in @counted(measured) {
     if sample is some(value) { errors[at] = @task.target[at] - value }
   }
 
+  @was_aborted = false
   @runs.push(errors)
   while @runs.size > @tuning.report_runs { @runs.remove(0) }
   @last_error = (errors.values().sum(error => error * error) / F64(errors.size)).sqrt()
@@ -233,7 +240,7 @@ fn Reading.sample(self) -> F64? {
 }
 
 fn record_in_both(edit learner: Learner, edit model: Model, measured: [F64?]) {
-  if measured.all(sample => sample is none) {
+  if model.counted(measured).all(sample => sample is none) {
     expect learner.record(:completed(measured)) fails :nothing_measured
   } else {
     expect learner.record(:completed(measured)) == model.record(measured)
@@ -247,7 +254,10 @@ fn step_in_both(edit learner: Learner, edit model: Model, step: Step) {
       record_in_both(edit learner, edit model, readings[..length].map(it => it.sample()))
     :even_run(level) =>
       record_in_both(edit learner, edit model, List.filled(length, some(F64(level))))
-    :abort => expect learner.record(:aborted) == :ignored
+    :abort => {
+      expect learner.record(:aborted) == :ignored
+      model.was_aborted = true
+    }
     :retreat => {
       learner.retreat()
       model.retreat()
@@ -301,6 +311,7 @@ test "it agrees over a long session" (setup: Setup, changes: List<Settings>, see
       step_in_both(edit learner, edit model, step)
     }
 
+    if rng.chance(0.1) { step_in_both(edit learner, edit model, :abort) }
     spread = 1 + rng.below(6)
     measured = model.task.target.map(value => {
       if rng.chance(0.2) { none } else { some(value + F64(rng.below(2 * spread) - spread)) }

@@ -119,3 +119,31 @@ test "if the task wraps, the reading that an aborted run leaves in the next teac
   expect runs_of(edit learner, [9.0]) == [:improved]
   expect learner.commands == [5.0, 5.0, 5.0, 4.5]
 }
+
+test "the readings that are left out follow the latest delay, and outlast a retreat" {
+  var learner = Learner(Task { ..tens, wraps: true }, Tuning { ..usual, delay: each(0, 3) })
+  _ = learner.record(:aborted)
+  learner.retreat()
+  learner.retune(Tuning { ..usual, delay: 2 })
+  expect learner.record(:completed([0.0, 0.0, 8.0, 8.0])) == :baseline
+  expect learner.commands == [1.0, 1.0, 0.0, 0.0] and learner.last_error == 2.0
+}
+
+test "a reading that would be left out still has to be a number" {
+  var learner = Learner(Task { ..tens, wraps: true }, Tuning { ..usual, delay: 2 })
+  _ = learner.record(:aborted)
+  before = learner
+  bad = each(F64.nan(), 1e101)
+  expect learner.record(:completed([bad, 9.0, each(some(9.0), none), none])) fails :unusable_sample(
+    0
+  )
+  expect learner.record(:completed([9.0])) fails :wrong_sample_count(4)
+  expect learner == before
+}
+
+test "if the task doesn't wrap, every reading after an aborted run counts" {
+  var learner = Learner(tens, Tuning { ..usual, delay: 1 })
+  _ = learner.record(:aborted)
+  expect learner.record(:completed([0.0, none, none, none])) == :baseline
+  expect learner.last_error == 10.0
+}
