@@ -147,3 +147,11 @@ test "if the task doesn't wrap, every reading after an aborted run counts" {
   expect learner.record(:completed([0.0, none, none, none])) == :baseline
   expect learner.last_error == 10.0
 }
+
+test "an error whose median is zero is noise" {
+  var learner = Learner(tens, Tuning { ..usual, report_runs: 19 })
+  _ = runs_of(edit learner, List.filled(9, 9.0) + List.filled(10, 10.0))
+  expect learner.report() == [:noise(0.0); 4]
+  _ = runs_of(edit learner, List.filled(10, 9.0) + List.filled(9, 10.0))
+  expect learner.report() == [:repeating(1.0); 4]
+}
