@@ -32,6 +32,9 @@ pub fn finding_of(errors: [F64]) -> Finding {
       and if errors.all(error => error < 0.0) { typical < 0.0 }
   }
 
+  // A repeating error always says which way the measurement is off.
+  claim if result is :repeating(typical) { typical != 0.0 }
+
   if errors.size < min_measurements { return :unknown }
 
   // For noise, the lead has a standard deviation of the square root of the count. It takes more

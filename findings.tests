@@ -14,13 +14,13 @@ expect finding_of([3.0, 3.0, 3.0, 3.0]) == :unknown
 expect finding_of([3.0, 3.0, -3.0, 3.0, 3.0]) == :noise(3.0)
 expect finding_of([0.0; 8]) == :noise(0.0)
 
-test "an error can repeat with a median of zero, but only over 19 runs or more" {
-  expect finding_of(List.filled(10, 0.0) + List.filled(9, 1.0)) == :repeating(0.0)
-  count = each(5..19)
+test "a repeating error has the sign of the side that leads, however many runs were on target" {
+  count = each(5..=40)
+  size = each(1.0, 5e-324)
   for low in 0..=count {
     for high in 0..=count - low {
       errors =
-        List.filled(low, 1.0) + List.filled(high, -1.0) + List.filled(count - low - high, 0.0)
+        List.filled(low, size) + List.filled(high, -size) + List.filled(count - low - high, 0.0)
       if finding_of(errors) is :repeating(error) { expect error * F64(low - high) > 0.0 }
     }
   }
