@@ -31,5 +31,5 @@
 - Retuning with the current gain doesn't count as setting it, so a larger one that worked can still come back. 0 and -0 are the same gain.
 - Nothing is learned from a worse run, but the report includes it. A retreat doesn't clear the report.
 - Only the latest `report_runs` runs are kept, so after that's raised, the report grows by a run at a time.
-- An error repeats if, of n measurements, one side of the target leads the other by more than 2√n. An error of exactly zero is on neither side. So over 19 runs or more, an error that's often exactly zero can repeat with a median of zero.
+- An error repeats if, of n measurements, one side of the target leads the other by more than 2√n, and its median isn't zero. An error of exactly zero is on neither side.
 - First commands that are outside the limits are refused, and not clamped.

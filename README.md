@@ -76,7 +76,7 @@ When the machine has changed, the gain goes back to the one furthest from zero t
 | `min_coverage` | 0.8 | To become the best, a run has to measure this fraction of the samples that the best is scored on. Lower it if most runs are `:partial`. |
 | `report_runs` | 8 | How many of the latest completed runs the report covers. A sample is `:unknown` unless five of them measured it. |
 
-The report is a sign test: an error repeats if it's on one side of the target more often than chance would explain. By default it calls pure noise repeating at up to 7% of samples, so trust a stretch more than a lone sample.
+The report is a sign test: an error repeats if it's on one side of the target more often than chance would explain, and its median isn't zero. By default it calls pure noise repeating at up to 7% of samples, so trust a stretch more than a lone sample.
 
 A run takes time in proportion to its length plus that of each locked stretch, whatever the smoothing. A million samples take about 0.1 s a run, and 200 MB.
 
@@ -105,7 +105,7 @@ These hold for every input and every order of calls. In all of them, a reading t
 **Missing samples**
 - In a correction, the smoothed error is divided by the weight of just the samples that were measured. A command stays as it is if none within its smoothing was.
 - A score and `last_error` leave a gap out of both the sum and the count. A gap never replaces an error to beat.
-- A finding comes from just the errors that the latest runs measured at its sample. It's `:unknown` exactly when those are fewer than five, and otherwise `:repeating` exactly when one side of the target leads the other by more than 2√n. If they're all on one side, it's never `:noise`, and its median has their sign.
+- A finding comes from just the errors that the latest runs measured at its sample. It's `:unknown` exactly when those are fewer than five, and otherwise `:repeating` exactly when one side of the target leads the other by more than 2√n and the median isn't zero. So it's never `:repeating(0.0)`. If they're all on one side, it's never `:noise`, and its median has their sign.
 
 ### Where the proofs stop
 - Each `:baseline` run replaces the best's score, and one that shows that the machine has changed does so however bad it is. A disturbance that lasts for `patience` runs after a retreat looks just the same. So the best commands aren't proved to have the lowest error ever seen. Nor are they proved to be good where they weren't measured, which includes the last `delay` commands if the task wraps.
@@ -116,7 +116,7 @@ These hold for every input and every order of calls. In all of them, a reading t
 That a new command isn't NaN is checked on every correction, by a panic. Tests with the most extreme numbers that are accepted don't reach it.
 
 ## What's only tested
-- That the number in a finding is the median, and how often noise is called repeating.
+- That the median is worked out correctly, that a repeating error has the sign of the side that leads, and how often noise is called repeating.
 - Which error a refused input gets.
 - Convergence, on simulated machines with lag, noise, gaps, wear and wrong settings. It depends on your machine and tuning, and isn't guaranteed.
 

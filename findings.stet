@@ -6,9 +6,9 @@ pub const min_measurements = 5
 // What the recent runs show at one sample.
 pub type Finding =
   // The error keeps to one side of the target. This holds its median, which is positive if the
-  // measurement is too low. It's zero if most runs hit the target exactly.
+  // measurement is too low, and is never zero.
   | repeating(F64)
-  // The error favors neither side. This holds its median size.
+  // The error favors neither side, or its median is zero. This holds its median size.
   | noise(F64)
   // Too few of the runs measured this sample.
   | unknown
@@ -19,7 +19,8 @@ pub type Finding =
 // shrinking for noise, since it differs so much from run to run.
 pub fn finding_of(errors: [F64]) -> Finding {
   claim (result is :unknown) == (errors.size < 5)
-  claim (result is :repeating(_)) == (errors.size >= 5 and favors_one_side(errors))
+  claim (result is :repeating(_))
+    == (errors.size >= 5 and favors_one_side(errors) and median(errors) != 0.0)
 
   // An error that's on the same side in every run is never dismissed as noise.
   claim if errors.all(error => error > 0.0) or errors.all(error => error < 0.0) {
@@ -41,10 +42,11 @@ pub fn finding_of(errors: [F64]) -> Finding {
   // than two of those to count as repeating.
   lead = errors.count(error => error > 0.0) - errors.count(error => error < 0.0)
   if i128(lead) * lead > 4 * errors.size {
-    :repeating(median(errors))
-  } else {
-    :noise(median(errors.map(error => error.abs())))
+    typical = median(errors)
+    if typical != 0.0 { return :repeating(typical) }
   }
+
+  :noise(median(errors.map(error => error.abs())))
 }
 
 // Whether one side of the target leads the other by more than twice the square root of the count.

@@ -14,6 +14,10 @@ expect finding_of([3.0, 3.0, 3.0, 3.0]) == :unknown
 expect finding_of([3.0, 3.0, -3.0, 3.0, 3.0]) == :noise(3.0)
 expect finding_of([0.0; 8]) == :noise(0.0)
 
+test "an error with a median of zero is noise of its median size, though one side leads" {
+  expect finding_of(List.filled(12, 2.0) + List.filled(12, 0.0) + [-3.0]) == :noise(2.0)
+}
+
 test "a repeating error has the sign of the side that leads, however many runs were on target" {
   count = each(5..=40)
   size = each(1.0, 5e-324)

@@ -153,7 +153,10 @@ fn Model.finding(self, at: Int) -> Finding {
   errors = @runs.last_items(@tuning.report_runs).filter_map(run => run.get(at))
   if errors.size < 5 { return :unknown }
   lead = errors.sum(error => if error == 0.0 { 0.0 } else { error.sign() })
-  if lead.abs() > 2.0 * F64(errors.size).sqrt() { return :repeating(middle(errors)) }
+  if lead.abs() > 2.0 * F64(errors.size).sqrt() and middle(errors) != 0.0 {
+    return :repeating(middle(errors))
+  }
+
   :noise(middle(errors.map(error => error.abs())))
 }
 
