@@ -1,7 +1,7 @@
 # Notes
 
 ## Open questions about the spec
-- **Should runs with many gaps ever become the best?** If every run misses more than `min_coverage` allows, the best stays at the first commands, and a retreat loses all that was learned. The alternative is to hold the commands until several runs have covered enough between them.
+None.
 
 ## Rules that must always hold
 1. The commands always have the length that I started with, and each is within my limits.

@@ -46,7 +46,7 @@ This prints `0.0 2.5 5.0 5.0 2.5 0.0`, and then `repeating`, since the small err
 | `retreat()` | Restores the best commands, halves the gain and restarts the count of worse runs. Call it if the commands are why a run was aborted. |
 | `retune(tuning)` | Changes the settings, and keeps what has been learned. A gain other than the current one forgets the gains that have worked. |
 
-An error is the target minus the measurement. A `Stretch` leaves out its `end`. Set the task's `wraps` if each run leads straight into the next, as days do. Every number has to be within ±1e100, so that its square fits in an F64. The package saves nothing, so to carry on after a restart, keep `best_commands` and the gain, and start a new learner from them.
+An error is the target minus the measurement. A `Stretch` leaves out its `end`. Set the task's `wraps` if each run leads straight into the next, as days do. Every number has to be within ±1e100, so that its square fits in an F64. The package saves nothing, so to carry on after a restart, start a new learner from `best_commands` and a gain that has worked. The current gain may be worn down, and a new learner never rises above the one that it's given.
 
 If the task wraps, a run's first `delay` samples come from the run before, but unless that was aborted, the learner credits them to the current commands. So the last commands are corrected a run late, and may be worse in a new best than in the old one. To avoid that, run each sequence twice and record only the second run. If a sample can never be measured, lock its command, which otherwise follows its neighbors' errors unchecked.
 
@@ -62,7 +62,7 @@ If the task wraps, a run's first `delay` samples come from the run before, but u
 
 After a retreat, the first completed run that isn't worse is the `:baseline`, whatever its gaps. Worse runs get the usual patience. The one that uses it up shows that the machine has changed, and is the `:baseline`, never another retreat.
 
-When the machine has changed, the gain goes back to the one furthest from zero that has worked, and that run's correction uses it. A gain has worked if it was the current one when a run was `:improved`. If none has, the gain stays. It never rises by itself otherwise.
+When the machine has changed, the gain goes back to the one furthest from zero that has worked, and that run's correction uses it. A gain has worked if it was the current one when a run was `:improved`. If none has, the gain stays. It never rises by itself otherwise, so a drift that's too slow to make runs worse doesn't bring it back. An `error_floor` keeps noise from wearing it down.
 
 ## Tuning
 | Setting | Default | Meaning |
@@ -73,7 +73,7 @@ When the machine has changed, the gain goes back to the one furthest from zero t
 | `tolerance` | 0.25 | A run is worse if its error is above the best run's by more than this fraction. |
 | `error_floor` | 0 | A run whose error is no more than this is never worse. Set it a little above your sensor's noise or step size, or chance will keep lowering the gain once there's nothing left to learn. |
 | `patience` | 2 | How many worse runs in a row it takes to retreat. |
-| `min_coverage` | 0.8 | To become the best, a run has to measure this fraction of the samples that the best is scored on. Lower it if most runs are `:partial`. |
+| `min_coverage` | 0.8 | To become the best, a run has to measure this fraction of the samples that the best is scored on. Lower it if most runs are `:partial`, or the best stays behind, and a retreat loses all that was learned since. |
 | `report_runs` | 8 | How many of the latest completed runs the report covers. A sample is `:unknown` unless five of them measured it. |
 
 The report is a sign test: an error repeats if it's on one side of the target more often than chance would explain, and its median isn't zero. By default it calls pure noise repeating at up to 7% of samples, so trust a stretch more than a lone sample.
