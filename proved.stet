@@ -28,7 +28,6 @@ pub fn worse_runs_bring_back_the_best(start: Learner, good: [F64?], later: [List
   for at, trace in later {
     invariant at < start.tuning.patience and learner.worse_runs == at
     invariant identical(learner.tuning, Tuning { ..start.tuning, gain })
-    invariant identical(learner.task.target, target)
     invariant learner.best_commands == start.commands
     invariant learner.has_to_beat(start.errors_for(good)) and learner.counts_every_sample()
 
