@@ -33,4 +33,15 @@ fn main() {
   }
 
   if learner.report().any(finding => finding is not :repeating(_)) { panic("the report is wrong") }
+
+  // A run is aborted, and the machine then reads 1 too low.
+  _ = learner.record(:aborted)
+  learner.retreat()
+  cold_start = List.filled_by(length, at => some(if at < delay { 0.0 } else { 7.0 }))
+  if learner.record(:completed(cold_start)) != :worse or learner.last_error != 1.0 {
+    panic("the run after the aborted one was misjudged")
+  }
+
+  outcome = learner.record(:completed(List.filled(length, some(7.0))))
+  if outcome != :baseline or learner.tuning.gain != 0.5 { panic("the gain didn't come back") }
 }
