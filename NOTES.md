@@ -5,13 +5,17 @@ None.
 
 ## Rules that must always hold
 1. The commands always have the length that I started with, and each is within my limits.
-2. A stretch that I locked never changes.
+2. A stretch that I locked never changes. After resuming, it holds the first commands of the task that I gave then.
 3. A missing sample never counts as zero error: not in a correction, not in a run's score, and not in the report.
 4. An aborted run teaches nothing. On a task that wraps, the valid readings that it leaves in the next trace never affect a command, a score or the report.
 5. When runs get worse, I get the best recorded sequence back exactly, with a lower gain.
 6. Input that's refused changes nothing.
 7. After a retreat, fewer than `patience` worse runs change neither my commands, my best sequence, its score nor my gain.
 8. The gain never changes sign by itself, and is never further from zero than I last set it.
+9. Resumed with the same task, a learner answers every later call exactly as the saved one would, bit for bit.
+10. Whatever bytes and task I give, resuming either fails or gives a learner that keeps every rule for that task. No bytes cause a panic, or take time or memory out of proportion to their size.
+11. A save that's cut short, has extra bytes or has any one byte changed is refused as damaged.
+12. Every release reads the saves of all earlier ones.
 
 ## Other rules
 - Smoothing uses triangular weights, such as 1 2 3 2 1, shared among the samples that were measured.
@@ -30,6 +34,9 @@ None.
 - Retuning doesn't break a row of worse runs. If it lowers `patience` to their number or below, the next worse run uses it up.
 - Retuning with the current gain doesn't count as setting it, so a larger one that worked can still come back. 0 and -0 are the same gain.
 - Nothing is learned from a worse run, but the report includes it. A retreat doesn't clear the report.
-- Only the latest `report_runs` runs are kept, so after that's raised, the report grows by a run at a time.
+- A completed run leaves only the latest `report_runs` runs, so after that's raised, the report grows by a run at a time. After it's lowered, a save only shrinks at the next completed run, since until then raising it again brings the older runs back.
 - An error repeats if, of n measurements, one side of the target leads the other by more than 2√n, and its median isn't zero. An error of exactly zero is on neither side.
 - First commands that are outside the limits are refused, and not clamped.
+- A task that I resume with needs valid first commands everywhere, though only the locked ones are used.
+- A command that fitting moved stays moved if I later undo the edit, and forgotten errors don't come back.
+- A save whose state breaks the rules is refused as damaged even if it's also for another task. One that was altered on purpose, with a new checksum and a state that keeps the rules, is accepted.
