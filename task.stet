@@ -85,6 +85,36 @@ internal fn Task.locks(self) -> List<Bool> {
   locks
 }
 
+// Changes commands that were learned for another version of the task, as little as this one allows.
+internal fn Task.fitted(self, commands: [F64]) -> List<F64> {
+  proved require @is_valid() and commands.size == @target.size
+  proved require every command in commands { is_usable(command) }
+
+  claim @is_fit_of(result, commands) and @allows(result)
+
+  // Nothing that was learned is lost to a task that allows it.
+  claim if @allows(commands) { identical(result, commands) }
+
+  locks = @locks()
+  List.filled_by(commands.size, at => {
+    if locks[at] { @first_commands[at] } else { commands[at].clamp(@low, @high) }
+  })
+}
+
+pub spec fn Task.is_fit_of(self, fitted: [F64], commands: [F64]) -> Bool {
+  fitted.size == commands.size == @first_commands.size and every at, command in commands {
+    if @is_locked(at) {
+      identical(fitted[at], @first_commands[at])
+    } else if command < @low {
+      identical(fitted[at], @low)
+    } else if command > @high {
+      identical(fitted[at], @high)
+    } else {
+      identical(fitted[at], command)
+    }
+  }
+}
+
 pub spec fn Task.is_locked(self, at: Int) -> Bool {
   any stretch in @locked { stretch.start <= at < stretch.end }
 }

@@ -35,4 +35,23 @@ test "a locked stretch has to lie inside the commands" {
   expect Task { ..ramp(), locked: [Stretch { start, end }] }.check() fails :bad_stretch(_)
 }
 
+test "fitting moves a command to the nearer limit, or to its first value if it's locked" {
+  expect ramp().fitted([-3.0, 7.0, 11.0]) == [0.0, 7.0, 10.0]
+  partly_locked = Task { ..ramp(), locked: [Stretch { start: 1, end: 3 }] }
+  expect partly_locked.fitted([11.0, 7.0, -3.0]) == [10.0, 5.0, 10.0]
+}
+
+test "fitting keeps the sign of a zero that's on a limit, unless it's locked" {
+  zero = each(0.0, -0.0)
+  task = Task {
+    target: [1.0, 1.0],
+    first_commands: [zero, zero],
+    low: zero,
+    high: zero,
+    locked: [Stretch { start: 0, end: 1 }],
+  }
+
+  expect task.fitted([-zero, -zero]).map(command => command.bits()) == [zero.bits(), (-zero).bits()]
+}
+
 expect "{TaskError.unusable_target(4)}" == "sample 4 of the target isn't a number within ±1e+100"
