@@ -56,6 +56,13 @@ pub spec fn is_valid_trace(measured: [F64?], length: Int) -> Bool {
     }
 }
 
+// An error is the difference of two numbers that are each within max_magnitude.
+pub spec fn are_valid_errors(errors: [F64?], length: Int) -> Bool {
+  errors.size == length and (any error in errors { error is not none }) and every error in errors {
+    if error is some(value) { -2e100 <= value <= 2e100 }
+  }
+}
+
 pub spec fn with_gaps_before(measured: [F64?], start: Int) -> [F64?] {
   claim result.size == measured.size
 

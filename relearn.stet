@@ -6,10 +6,12 @@ pub module
 // A panic would stop the machine that the caller is running.
 must only panic explicitly
 
+part saving
+
 import ./correction { corrected, is_correction }
 import ./errors {
-  errors_in, errors_of, is_filled_from, is_part_of, is_valid_trace, with_gaps_before,
-  with_gaps_filled,
+  are_valid_errors, errors_in, errors_of, is_filled_from, is_part_of, is_valid_trace,
+  with_gaps_before, with_gaps_filled,
 }
 import ./findings { finding_of }
 import ./scoring { Verdict, is_nowhere_further, judge, root_mean_square, typical_size, verdict_on }
@@ -77,9 +79,19 @@ pub type Learner {
   claim if @follows_abort { @task.wraps }
   claim @worse_runs >= 0 and (@row_errors is none) == (@worse_runs == 0)
   claim if @needs_baseline { identical(@commands, @best_commands) }
-  claim if @row_errors is some(latest) { latest.size == @task.target.size }
+  claim if @row_errors is some(latest) { are_valid_errors(latest, @task.target.size) }
   claim @errors_to_beat.size == @task.target.size and is_part_of(@best_errors, @errors_to_beat)
-  claim every past in @history { past.size == @task.target.size }
+  claim every past in @history { are_valid_errors(past, @task.target.size) }
+  claim if @history.last() is some(latest) {
+    identical(@last_error, some(typical_size(latest.filter_map(error => error))))
+      and are_valid_errors(@best_errors, @task.target.size)
+      and are_valid_errors(@errors_to_beat, @task.target.size)
+  } else {
+    @last_error is none
+      and @needs_baseline
+      and @worse_runs == 0
+      and every error in @errors_to_beat { error is none }
+  }
   claim @task.allows(@commands) and @task.allows(@best_commands)
   claim every method { identical(@task, old @task) }
 

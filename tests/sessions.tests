@@ -2,17 +2,17 @@
 
 import relearn { Learner, Outcome, Task, Tuning }
 
-const tens = Task {
+pub const tens = Task {
   target: [10.0, 10.0, 10.0, 10.0],
   first_commands: [0.0, 0.0, 0.0, 0.0],
   low: -100.0,
   high: 100.0,
 }
 
-const usual = Tuning { gain: 0.5, delay: 0, smoothing: 0 }
+pub const usual = Tuning { gain: 0.5, delay: 0, smoothing: 0 }
 
 // Records a run for each level, which it measures at every sample.
-fn runs_of(edit learner: Learner, levels: [F64]) -> List<Outcome> {
+pub fn runs_of(edit learner: Learner, levels: [F64]) -> List<Outcome> {
   levels.map(level => learner.record(:completed(List.filled(4, some(level)))))
 }
 

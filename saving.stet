@@ -1,0 +1,135 @@
+// Saves a learner as bytes, and resumes it for a task that may have been edited since.
+
+part of relearn
+
+import bytes { Bytes }
+import ./envelope { opened, sealed }
+
+const save_version: u32 = 1
+
+pub type SaveError =
+  // The bytes aren't a whole, undamaged save, or hold a state that breaks a learner's rules.
+  | damaged
+  // The save is intact, but this release doesn't know its format.
+  | unknown_version(Int)
+  // The task's length, or whether it wraps, differs from the saved one's.
+  | another_task
+
+SaveError is Shown {
+  fn text(self) -> Text {
+    match self {
+      :damaged => "the bytes aren't a whole, undamaged save"
+      :unknown_version(version) => "this release can't read a save of version {version}"
+      :another_task => "the save is for a task that differs in its length or in whether it wraps"
+    }
+  }
+}
+
+// What a save of version 1 holds. Later releases have to go on reading it.
+//
+// Of the task, it has just what's needed to judge an edit. With the locks in it, a short save could
+// list enough long stretches to take hours to check.
+type Snapshot {
+  target: List<F64>,
+  wraps: Bool,
+  tuning: Tuning,
+  commands: List<F64>,
+  best_commands: List<F64>,
+  worse_runs: Int,
+  needs_baseline: Bool,
+  follows_abort: Bool,
+  working_gain: F64?,
+  best_errors: List<F64?>,
+  errors_to_beat: List<F64?>,
+  row_errors: List<F64?>?,
+  history: List<List<F64?>>,
+}
+  // These are a learner's rules, and decoding refuses a snapshot that breaks one.
+  claim (every value in @target { is_usable(value) }) and @tuning.is_valid(@target.size)
+  claim if @working_gain is some(gain) { is_usable(gain) and is_no_stronger(@tuning.gain, gain) }
+  claim if @follows_abort { @wraps }
+  claim @commands.size == @target.size and every command in @commands { is_usable(command) }
+  claim @best_commands.size == @target.size
+    and every command in @best_commands { is_usable(command) }
+  claim if @needs_baseline { identical(@commands, @best_commands) }
+  claim @worse_runs >= 0 and (@row_errors is none) == (@worse_runs == 0)
+  claim if @row_errors is some(latest) { are_valid_errors(latest, @target.size) }
+  claim @errors_to_beat.size == @target.size and is_part_of(@best_errors, @errors_to_beat)
+  claim every past in @history { are_valid_errors(past, @target.size) }
+  claim if @history.is_empty() {
+    @needs_baseline and @worse_runs == 0 and every error in @errors_to_beat { error is none }
+  } else {
+    are_valid_errors(@best_errors, @target.size) and are_valid_errors(@errors_to_beat, @target.size)
+  }
+
+Snapshot is Bytes { is_saved = true }
+
+// Returns bytes for the caller to store, and to pass to resume after a restart.
+pub fn Learner.save(self) -> List<u8> { sealed(save_version, bytes.encode(@snapshot())) }
+
+fn Learner.snapshot(self) -> Snapshot {
+  Snapshot {
+    target: @task.target,
+    wraps: @task.wraps,
+    tuning: @tuning,
+    commands: @commands,
+    best_commands: @best_commands,
+    worse_runs: @worse_runs,
+    needs_baseline: @needs_baseline,
+    follows_abort: @follows_abort,
+    working_gain: @working_gain,
+    best_errors: @best_errors,
+    errors_to_beat: @errors_to_beat,
+    row_errors: @row_errors,
+    history: @history,
+  }
+}
+
+// Carries on from a save, with its commands fitted to the task as it now stands. If that changes
+// the best commands, or the target has changed, learning starts afresh from the fitted best.
+pub fn Learner.resume(saved: [u8], take task: Task) -> Learner fails TaskError | SaveError {
+  task.check()
+  intact = opened(saved) else fail SaveError.damaged
+  if intact.version != save_version { fail SaveError.unknown_version(intact.version) }
+  snapshot = bytes.try_decode<Snapshot>(intact.contents) else fail SaveError.damaged
+  if snapshot.target.size != task.target.size or snapshot.wraps != task.wraps {
+    fail SaveError.another_task
+  }
+
+  snapshot.into_learner(task)
+}
+
+fn Snapshot.into_learner(take self, take task: Task) -> Learner {
+  proved require task.is_valid() and task.target.size == @target.size and task.wraps == @wraps
+
+  best_commands = task.fitted(@best_commands)
+  if task.target != @target or best_commands != @best_commands {
+    // The old scores no longer apply.
+    return Learner {
+      tuning: Tuning { ..@tuning, gain: @working_gain else @tuning.gain },
+      commands: best_commands,
+      best_commands,
+      follows_abort: @follows_abort,
+      working_gain: @working_gain,
+      best_errors: List<F64?>.filled(task.target.size, none),
+      errors_to_beat: List<F64?>.filled(task.target.size, none),
+      task,
+    }
+  }
+
+  Learner {
+    tuning: @tuning,
+    commands: task.fitted(@commands),
+    best_commands,
+    last_error: if @history.last() is some(latest) { root_mean_square(latest) } else { none },
+    worse_runs: @worse_runs,
+    needs_baseline: @needs_baseline,
+    follows_abort: @follows_abort,
+    working_gain: @working_gain,
+    best_errors: @best_errors,
+    errors_to_beat: @errors_to_beat,
+    row_errors: @row_errors,
+    history: @history,
+    task,
+  }
+}
