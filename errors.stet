@@ -28,6 +28,7 @@ pub fn errors_of(target: [F64], measured: [F64?], start: Size) -> List<F64?> fai
   }
 
   claim if succeeds { identical(result, errors_in(target, counted)) }
+  claim if succeeds and target.all(is_usable) { are_valid_errors(result, target.size) }
 
   if measured.size != target.size { fail :wrong_sample_count(target.size) }
   for at, sample in measured {
@@ -38,6 +39,15 @@ pub fn errors_of(target: [F64], measured: [F64?], start: Size) -> List<F64?> fai
   List.filled_by(target.size, at => {
     if at < start { none } else { measured[at].map(value => target[at] - value) }
   })
+}
+
+// Checks errors that come from a save. Each is the difference of two usable numbers.
+pub fn could_be_errors(errors: [F64?], length: Int) -> Bool {
+  claim result == are_valid_errors(errors, length)
+
+  errors.size == length
+    and errors.any(error => error is not none)
+    and errors.all(error => error is not some(known) or known.abs() <= 2.0 * max_magnitude)
 }
 
 pub fn with_gaps_filled(errors: [F64?], others: [F64?]) -> List<F64?> {
@@ -56,7 +66,6 @@ pub spec fn is_valid_trace(measured: [F64?], length: Int) -> Bool {
     }
 }
 
-// An error is the difference of two numbers that are each within max_magnitude.
 pub spec fn are_valid_errors(errors: [F64?], length: Int) -> Bool {
   errors.size == length and (any error in errors { error is not none }) and every error in errors {
     if error is some(value) { -2e100 <= value <= 2e100 }

@@ -10,8 +10,8 @@ part saving
 
 import ./correction { corrected, is_correction }
 import ./errors {
-  are_valid_errors, errors_in, errors_of, is_filled_from, is_part_of, is_valid_trace,
-  with_gaps_before, with_gaps_filled,
+  are_valid_errors, could_be_errors, errors_in, errors_of, is_filled_from, is_part_of,
+  is_valid_trace, with_gaps_before, with_gaps_filled,
 }
 import ./findings { finding_of }
 import ./scoring { Verdict, is_nowhere_further, judge, root_mean_square, typical_size, verdict_on }
@@ -84,13 +84,15 @@ pub type Learner {
   claim every past in @history { are_valid_errors(past, @task.target.size) }
   claim if @history.last() is some(latest) {
     identical(@last_error, some(typical_size(latest.filter_map(error => error))))
-      and are_valid_errors(@best_errors, @task.target.size)
-      and are_valid_errors(@errors_to_beat, @task.target.size)
   } else {
     @last_error is none
-      and @needs_baseline
-      and @worse_runs == 0
-      and every error in @errors_to_beat { error is none }
+  }
+  claim if @errors_to_beat.all(error => error is none) {
+    @needs_baseline and @worse_runs == 0
+  } else {
+    not @history.is_empty()
+      and are_valid_errors(@best_errors, @task.target.size)
+      and are_valid_errors(@errors_to_beat, @task.target.size)
   }
   claim @task.allows(@commands) and @task.allows(@best_commands)
   claim every method { identical(@task, old @task) }
@@ -210,7 +212,7 @@ pub fn Learner.record(edit self, run: Run) -> Outcome fails TraceError {
 
 // This never sees the trace, so a reading that was left out can't affect anything.
 fn Learner.record_errors(edit self, run_errors: [F64?]) -> Outcome {
-  proved require run_errors.size == @task.target.size
+  proved require are_valid_errors(run_errors, @task.target.size)
 
   @last_error = root_mean_square(run_errors)
   @history.push(run_errors)
@@ -356,7 +358,7 @@ spec fn Learner.has_scored(self, before: Learner, run_errors: [F64?], outcome: O
 }
 
 fn Learner.score_best(edit self, run_errors: [F64?]) {
-  proved require run_errors.size == @task.target.size
+  proved require are_valid_errors(run_errors, @task.target.size) and not @history.is_empty()
 
   @needs_baseline = false
   @best_errors = run_errors
@@ -370,7 +372,7 @@ fn Learner.end_row(edit self) {
 }
 
 fn Learner.learn_from(edit self, run_errors: [F64?]) {
-  proved require run_errors.size == @task.target.size and not @needs_baseline
+  proved require are_valid_errors(run_errors, @task.target.size) and not @needs_baseline
 
   // Commands that may still be worse mustn't set the errors that they're judged by.
   if @worse_runs == 0 {

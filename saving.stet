@@ -29,7 +29,7 @@ SaveError is Shown {
 //
 // Of the task, it has just what's needed to judge an edit. With the locks in it, a short save could
 // list enough long stretches to take hours to check.
-type Snapshot {
+data Snapshot {
   target: List<F64>,
   wraps: Bool,
   tuning: Tuning,
@@ -44,23 +44,6 @@ type Snapshot {
   row_errors: List<F64?>?,
   history: List<List<F64?>>,
 }
-  // These are a learner's rules, and decoding refuses a snapshot that breaks one.
-  claim (every value in @target { is_usable(value) }) and @tuning.is_valid(@target.size)
-  claim if @working_gain is some(gain) { is_usable(gain) and is_no_stronger(@tuning.gain, gain) }
-  claim if @follows_abort { @wraps }
-  claim @commands.size == @target.size and every command in @commands { is_usable(command) }
-  claim @best_commands.size == @target.size
-    and every command in @best_commands { is_usable(command) }
-  claim if @needs_baseline { identical(@commands, @best_commands) }
-  claim @worse_runs >= 0 and (@row_errors is none) == (@worse_runs == 0)
-  claim if @row_errors is some(latest) { are_valid_errors(latest, @target.size) }
-  claim @errors_to_beat.size == @target.size and is_part_of(@best_errors, @errors_to_beat)
-  claim every past in @history { are_valid_errors(past, @target.size) }
-  claim if @history.is_empty() {
-    @needs_baseline and @worse_runs == 0 and every error in @errors_to_beat { error is none }
-  } else {
-    are_valid_errors(@best_errors, @target.size) and are_valid_errors(@errors_to_beat, @target.size)
-  }
 
 Snapshot is Bytes { is_saved = true }
 
@@ -92,6 +75,7 @@ pub fn Learner.resume(saved: [u8], take task: Task) -> Learner fails TaskError |
   intact = opened(saved) else fail SaveError.damaged
   if intact.version != save_version { fail SaveError.unknown_version(intact.version) }
   snapshot = bytes.try_decode<Snapshot>(intact.contents) else fail SaveError.damaged
+  if not snapshot.keeps_rules() { fail SaveError.damaged }
   if snapshot.target.size != task.target.size or snapshot.wraps != task.wraps {
     fail SaveError.another_task
   }
@@ -99,7 +83,48 @@ pub fn Learner.resume(saved: [u8], take task: Task) -> Learner fails TaskError |
   snapshot.into_learner(task)
 }
 
+// Whether a learner could be in this state without breaking its claims.
+fn Snapshot.keeps_rules(self) -> Bool {
+  @tuning.check(@target.size) catch _ { return false }
+  if @working_gain is some(gain) {
+    if not is_usable(gain) { return false }
+    if not (0.0 <= @tuning.gain <= gain or gain <= @tuning.gain <= 0.0) { return false }
+  }
+
+  if @follows_abort and not @wraps { return false }
+  @target.all(is_usable) and @has_sound_commands() and @has_sound_errors()
+}
+
+fn Snapshot.has_sound_commands(self) -> Bool {
+  if @commands.size != @target.size or @best_commands.size != @target.size { return false }
+  for at, command in @commands {
+    best = @best_commands[at]
+    if not (is_usable(command) and is_usable(best)) { return false }
+    if @needs_baseline and command.bits() != best.bits() { return false }
+  }
+
+  true
+}
+
+fn Snapshot.has_sound_errors(self) -> Bool {
+  length = @target.size
+  if not @history.all(past => could_be_errors(past, length)) { return false }
+  if @worse_runs < 0 or (@row_errors is none) != (@worse_runs == 0) { return false }
+  if @row_errors is some(latest) and not could_be_errors(latest, length) { return false }
+  if @best_errors.size != length or @errors_to_beat.size != length { return false }
+  for at, error in @best_errors {
+    if error is some(known) and @errors_to_beat[at]?.bits() != known.bits() { return false }
+  }
+
+  // Until a run has been scored, there's nothing for one to be better or worse than.
+  if @errors_to_beat.all(error => error is none) { return @needs_baseline and @worse_runs == 0 }
+  not @history.is_empty()
+    and could_be_errors(@best_errors, length)
+    and could_be_errors(@errors_to_beat, length)
+}
+
 fn Snapshot.into_learner(take self, take task: Task) -> Learner {
+  proved require @keeps_rules()
   proved require task.is_valid() and task.target.size == @target.size and task.wraps == @wraps
 
   best_commands = task.fitted(@best_commands)

@@ -107,3 +107,40 @@ test "lowering report_runs can be undone after a restart, until the next run" {
   learner.retune(usual)
   expect learner.report() == [:noise(1.0); 4]
 }
+
+const five_samples = Task { ..tens, target: [10.0; 5], first_commands: [0.0; 5] }
+
+fn whole_save() -> List<u8> { after_runs_of([2.0, 9.0, 5.0, 5.0, 2.0, 2.0]).save() }
+
+test "a save that's cut short or has a byte added or changed is damaged, whatever it's for" {
+  saved = whole_save()
+  task = each(tens, five_samples)
+  for size in 0..saved.size { expect Learner.resume(saved[..size], task) fails :damaged }
+  for byte in 0..=255 {
+    expect Learner.resume(saved + [u8(byte)], task) fails :damaged
+  }
+
+  var changed = copy saved
+  for at, original in saved {
+    for byte in 0..=255 {
+      changed[at] = u8(byte)
+      if byte != original { expect Learner.resume(changed, task) fails :damaged }
+    }
+
+    changed[at] = original
+  }
+}
+
+test "a whole save is refused if the task has another length, or wraps differently" {
+  daily = Task { ..tens, wraps: true }
+  expect Learner.resume(whole_save(), each(five_samples, daily)) fails :another_task
+  expect restarted(Learner(each(five_samples, daily), usual), tens) fails :another_task
+}
+
+test "an invalid task gets its own error, whatever the bytes" {
+  saved = whole_save()
+  kept = saved[..each(0, 30, saved.size)]
+  task = each(tens, five_samples)
+  expect Learner.resume(kept, Task { ..task, low: 101.0 }) fails :unusable_limits
+  expect Learner.resume(kept, Task { ..task, low: 1.0 }) fails :command_outside_limits(0)
+}

@@ -1,0 +1,105 @@
+// These tests forge saves, so that the checksum can't be what refuses them.
+
+const pair = Task { target: [10.0, 10.0], first_commands: [0.0, 0.0], low: -100.0, high: 100.0 }
+const single = Task { ..pair, target: [10.0], first_commands: [0.0] }
+const plain = Tuning { gain: 0.5, delay: 0, smoothing: 0 }
+
+fn during_a_row() -> Snapshot {
+  var learner = Learner(pair, plain)
+  for reading in [2.0, 9.0, 5.0] { _ = learner.record(:completed([reading, reading])) }
+  learner.snapshot()
+}
+
+fn Snapshot.save(self) -> List<u8> { sealed(save_version, bytes.encode(self)) }
+
+test "an intact save of an unknown version is refused as that, whatever it holds or is for" {
+  version = u32(each(0, 2, 0xffff_ffff))
+  contents = bytes.encode(during_a_row())
+  saved = sealed(version, contents[..each(0, contents.size)])
+  expect Learner.resume(saved, each(pair, single)) fails SaveError.unknown_version(version)
+  expect Learner.resume(saved[..saved.size - 1], pair) fails :damaged
+}
+
+test "an intact save whose state breaks a rule is damaged, even if it's for another task" {
+  good = during_a_row()
+  expect Learner.resume(good.save(), pair).save() == good.save()
+
+  bad = each(
+    Snapshot { ..good, target: [] },
+    Snapshot { ..good, tuning: Tuning { ..plain, delay: 2 } },
+    Snapshot { ..good, tuning: Tuning { ..plain, smoothing: 1 << 40 } },
+    Snapshot { ..good, commands: [4.5] },
+    Snapshot { ..good, best_commands: [4.0; 3] },
+    Snapshot { ..good, worse_runs: -1 },
+    Snapshot { ..good, worse_runs: 0 },
+    Snapshot { ..good, needs_baseline: true },
+    Snapshot { ..good, needs_baseline: true, commands: [0.0; 2], best_commands: [-0.0; 2] },
+    Snapshot { ..good, follows_abort: true },
+    Snapshot { ..good, working_gain: 0.25 },
+    Snapshot { ..good, working_gain: -0.5 },
+    Snapshot { ..good, best_errors: [1.0, 2.0] },
+    Snapshot { ..good, best_errors: [none, none] },
+    Snapshot { ..good, best_errors: [1.0], errors_to_beat: [1.0] },
+    Snapshot { ..good, row_errors: none },
+    Snapshot { ..good, row_errors: some([5.0]) },
+    Snapshot { ..good, row_errors: some([none, none]) },
+    Snapshot { ..good, history: [] },
+    Snapshot { ..good, history: [[5.0]] },
+    Snapshot { ..good, history: [[none, none]] },
+  )
+
+  expect Learner.resume(bad.save(), each(pair, single)) fails :damaged
+}
+
+test "so is one that holds a number that can't be worked with" {
+  good = during_a_row()
+  number = each(F64.nan(), F64.infinity(), 2.1e100, -2.1e100)
+  bad = each(
+    Snapshot { ..good, target: [10.0, number] },
+    Snapshot { ..good, tuning: Tuning { ..plain, gain: number }, working_gain: none },
+    Snapshot { ..good, commands: [4.5, number] },
+    Snapshot { ..good, best_commands: [4.0, number] },
+    Snapshot { ..good, working_gain: number },
+    Snapshot { ..good, best_errors: [1.0, none], errors_to_beat: [1.0, number] },
+    Snapshot { ..good, row_errors: some([5.0, number]) },
+    Snapshot { ..good, history: [[8.0, number], [5.0, 5.0]] },
+  )
+
+  expect Learner.resume(bad.save(), pair) fails :damaged
+}
+
+test "a list that says it's far longer than the bytes is refused without making room for it" {
+  contents = bytes.encode(during_a_row())
+
+  // These start a list, and a packed list of F64s, with 2^40 items.
+  header: List<u8> = each([125, 0, 0, 0, 0, 0, 1], [241, 29, 0, 0, 0, 0, 0, 1])
+  for at in 0..contents.size {
+    saved = sealed(save_version, concat([contents[..at], header, contents[at..]]))
+    expect Learner.resume(saved, pair) fails :damaged
+  }
+}
+
+test "a save that's altered and sealed again is refused, or gives a learner that works" {
+  contents = bytes.encode(during_a_row())
+  bit = u8(1 << each(0..8))
+  for at in 0..contents.size {
+    var altered = copy contents
+    altered[at] ^= bit
+    var learner = Learner.resume(sealed(save_version, altered), pair) catch SaveError(error) {
+      expect error is :damaged | :another_task
+      continue
+    }
+
+    // An altered target starts afresh, and it then takes five runs to fill the report.
+    for reading in [5.0, 2.0, 2.0, 9.0, 9.0] {
+      _ = learner.record(:completed([reading, reading]))
+      expect learner.commands.all(command => -100.0 <= command <= 100.0)
+    }
+
+    expect learner.report().all(finding => {
+      finding is :repeating(error) | :noise(error) and error.is_finite()
+    })
+  }
+}
+
+expect "{SaveError.unknown_version(2)}" == "this release can't read a save of version 2"
