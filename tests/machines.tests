@@ -204,6 +204,38 @@ test "it learns a weakened machine, even after noise has worn the gain away" {
   expect (misses.sum(miss => miss * miss) / 24.0).sqrt() < 0.1
 }
 
+fn bits_of(commands: [F64]) -> List<u64> { commands.map(command => command.bits()) }
+
+test "a noisy oven learns just the same, bit for bit, with a restart before each of 600 runs" {
+  (gap_chance, has_odd_readings) = each((0.0, false), (0.15, false), (0.15, true))
+  oven = Machine { noise: 0.02, gap_chance }
+  task = Task {
+    target: List.filled_by(30, at => hump(6 * at)),
+    first_commands: List.filled(30, -0.0),
+    low: 0.0,
+    high: 5.0,
+    locked: [Stretch { start: 0, end: 2 }],
+  }
+
+  var learner = Learner(task, Tuning { gain: 0.9, delay: 3 }), twin = copy learner
+  var rng = random.new(7), outcomes = Set<Outcome>()
+  for _ in 0..600 {
+    learner = Learner.resume(learner.save(), task)
+    var measured = oven.run(learner.commands, edit rng)
+    for odd in [-0.0, 5e-324, 1e100] {
+      if has_odd_readings and rng.chance(0.1) { measured[rng.below(measured.size)] = odd }
+    }
+
+    outcome = learner.record(:completed(measured))
+    expect outcome == twin.record(:completed(measured))
+    expect bits_of(learner.commands) == bits_of(twin.commands)
+    outcomes.add(outcome)
+  }
+
+  expect learner == twin and learner.save() == twin.save()
+  expect outcomes.has(:improved) and outcomes.has(:retreated)
+}
+
 test "the largest numbers that are accepted overflow nothing" {
   huge = each(1e100, -1e100)
   task = Task {
@@ -260,6 +292,7 @@ test "no mix of extreme numbers panics or gives NaN" (
   for run in runs.repeat(3) {
     if run.all(sample => sample is none) { continue }
     _ = learner.record(:completed(run.map(sample => sample.map(number => number.value))))
+    expect Learner.resume(learner.save(), task) == learner
     expect learner.commands.all(command => -1e100 <= command <= 1e100)
     expect learner.last_error is some(error) and error.is_finite()
     for finding in learner.report() {

@@ -81,6 +81,34 @@ fn Model.retune(edit self, tuning: Tuning) {
   @tuning = tuning
 }
 
+fn Model.resume(edit self, task: Task) {
+  best = fit(@best, task)
+  if task.target == @task.target and best == @best {
+    self = Model { ..self, task, commands: fit(@commands, task), best }
+    return
+  }
+
+  gain = @gains_that_worked.max_by(worked => worked.abs()) else @tuning.gain
+  tuning = Tuning { ..@tuning, gain }
+  self = Model {
+    task,
+    tuning,
+    commands: best,
+    best,
+    was_aborted: @was_aborted,
+    gains_that_worked: @gains_that_worked,
+  }
+}
+
+fn fit(commands: [F64], task: Task) -> List<F64> {
+  var fitted = commands.map(command => min(max(command, task.low), task.high))
+  for stretch in task.locked {
+    for at in stretch.start..stretch.end { fitted[at] = task.first_commands[at] }
+  }
+
+  fitted
+}
+
 fn Model.outcome(self, errors: Map<Int, F64>) -> Outcome {
   if @is_worse(errors) {
     if @worse_runs + 1 < @tuning.patience { return :worse }
@@ -187,6 +215,8 @@ data Settings {
   report_runs: ReportRuns,
 }
 
+type Edit = target(Position, Level) | limits(Level, Level) | lock(Position) | unlock | first(Level)
+
 type Step =
   | run([Reading; 5])
   | even_run(Level)
@@ -196,6 +226,7 @@ type Step =
   | retune_keeping_gain(Settings)
   | bad_run(Position)
   | bad_retune(Settings)
+  | restart(Edit?)
 
 data Setup {
   target: [Level; 5],
@@ -235,6 +266,23 @@ fn model_of(setup: Setup, length: Int) -> Model {
     commands: first_commands,
     best: first_commands,
   }
+}
+
+fn edited(take task: Task, change: Edit) -> Task {
+  length = task.target.size
+  match change {
+    :target(at, level) => task.target[at % length] = F64(level)
+    :limits(a, b) => {
+      task.low = F64(min(a, b))
+      task.high = F64(max(a, b))
+    }
+    :lock(at) => task.locked.push(Stretch { start: at % length, end: at % length + 1 })
+    :unlock => task.locked.clear()
+    :first(level) => task.first_commands.fill(F64(level))
+  }
+
+  for edit command in task.first_commands { command = command.clamp(task.low, task.high) }
+  task
 }
 
 // One reading in four is missing, so that some runs have enough coverage and some don't.
@@ -283,6 +331,11 @@ fn step_in_both(edit learner: Learner, edit model: Model, step: Step) {
       tuning = Tuning { ..settings.tuning(length), report_runs: 4 }
       expect learner.retune(tuning) fails :bad_report_runs
     }
+    :restart(change) => {
+      task = if change is some(made) { edited(model.task, made) } else { model.task }
+      learner = Learner.resume(learner.save(), task)
+      model.resume(task)
+    }
   }
 
   expect_agreement(learner, model)
@@ -290,7 +343,7 @@ fn step_in_both(edit learner: Learner, edit model: Model, step: Step) {
 
 fn expect_agreement(learner: Learner, model: Model) {
   expect learner.commands == model.commands and learner.best_commands == model.best
-  expect learner.tuning == model.tuning
+  expect learner.task == model.task and learner.tuning == model.tuning
   expect learner.last_error == model.last_error and learner.worse_runs == model.worse_runs
   expect learner.report() == List.filled_by(model.length(), at => model.finding(at))
 }
@@ -304,8 +357,13 @@ test "the learner agrees with a plain model" (setup: Setup, steps: List<Step>) {
 }
 
 // Generated lists are short and full of retreats, so they seldom hold a row of worse runs. Here
-// most steps are runs, and the settings change among them.
-test "it agrees over a long session" (setup: Setup, changes: List<Settings>, seed: u32) {
+// most steps are runs, and the settings and the task change among them.
+test "it agrees over a long session" (
+  setup: Setup,
+  changes: List<Settings>,
+  edits: List<Edit?>,
+  seed: u32,
+) {
   var model = model_of(setup, longest), rng = random.new(seed)
   var learner = Learner(model.task, model.tuning)
   for _ in 0..60 {
@@ -315,6 +373,10 @@ test "it agrees over a long session" (setup: Setup, changes: List<Settings>, see
     }
 
     if rng.chance(0.1) { step_in_both(edit learner, edit model, :abort) }
+    if rng.chance(0.1) and rng.choice(edits) is some(change) {
+      step_in_both(edit learner, edit model, :restart(change))
+    }
+
     spread = 1 + rng.below(6)
     measured = model.task.target.map(value => {
       if rng.chance(0.2) { none } else { some(value + F64(rng.below(2 * spread) - spread)) }
