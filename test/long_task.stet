@@ -34,6 +34,16 @@ fn main() {
 
   if learner.report().any(finding => finding is not :repeating(_)) { panic("the report is wrong") }
 
+  start = Clock.monotonic()
+  saved = learner.save()
+  resumed = Learner.resume(saved, task)
+  elapsed = Clock.monotonic() - start
+  if elapsed >= 5s { panic("saving and resuming took {elapsed}") }
+  if resumed != learner { panic("a restart changed the learner") }
+
+  lowered = Learner.resume(saved, Task { ..task, high: 7.0 })
+  if lowered.commands[10..].any(command => command != 7.0) { panic("the new limit didn't apply") }
+
   // A run is aborted, and the machine then reads 1 too low.
   _ = learner.record(:aborted)
   learner.retreat()
