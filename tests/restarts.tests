@@ -144,3 +144,26 @@ test "an invalid task gets its own error, whatever the bytes" {
   expect Learner.resume(kept, Task { ..task, low: 101.0 }) fails :unusable_limits
   expect Learner.resume(kept, Task { ..task, low: 1.0 }) fails :command_outside_limits(0)
 }
+
+// Users have saves like this one, so never write it again to make this test pass.
+const version_1: [u8] = embed "version_1.save"
+
+test "a save that the first release wrote can still be read" {
+  daily = Task { ..tens, wraps: true }
+  tuning = Tuning {
+    ..usual,
+    delay: 1,
+    tolerance: 0.125,
+    error_floor: 0.0625,
+    min_coverage: 0.75,
+    patience: 3,
+    report_runs: 6,
+  }
+
+  var learner = after_runs_of([2.0], daily, tuning)
+  expect learner.record(:completed([9.0, none, 9.0, 9.0])) == :improved
+  learner.retreat()
+  expect learner.record(:completed([8.0, 9.0, none, 9.0])) == :worse
+  _ = learner.record(:aborted)
+  expect Learner.resume(version_1, daily) == learner
+}
