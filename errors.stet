@@ -28,7 +28,6 @@ pub fn errors_of(target: [F64], measured: [F64?], start: Size) -> List<F64?> fai
   }
 
   claim if succeeds { identical(result, errors_in(target, counted)) }
-  claim if succeeds and target.all(is_usable) { are_valid_errors(result, target.size) }
 
   if measured.size != target.size { fail :wrong_sample_count(target.size) }
   for at, sample in measured {
@@ -97,4 +96,28 @@ pub spec fn is_filled_from(errors: [F64?], preferred: [F64?], fallback: [F64?]) 
 pub spec fn is_part_of(errors: [F64?], others: [F64?]) -> Bool {
   errors.size == others.size
     and every at, error in errors { error is none or identical(error, others[at]) }
+}
+
+pub proof fn a_valid_trace_has_valid_errors(target: [F64], measured: [F64?]) {
+  require is_valid_trace(measured, target.size), every value in target { is_usable(value) }
+
+  claim are_valid_errors(errors_in(target, measured), target.size)
+
+  errors = errors_in(target, measured)
+  prove every at, sample in measured { (errors[at] is none) == (sample is none) }
+  prove every at, error in errors {
+    if error is some(value) { -2e100 <= value <= 2e100 }
+  } by {
+    if measured[at] is some(reading) { difference_is_bounded(target[at], reading) }
+  }
+}
+
+proof fn difference_is_bounded(a: F64, b: F64) {
+  require is_usable(a), is_usable(b)
+
+  claim -2e100 <= a - b <= 2e100
+
+  prove a - 1e100 <= a - b <= a - -1e100
+  prove -1e100 - 1e100 <= a - 1e100
+  prove a - -1e100 <= 1e100 - -1e100
 }

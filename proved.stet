@@ -2,7 +2,7 @@
 // proved for every input.
 
 import ./errors { errors_in, is_part_of, is_valid_trace }
-import ./relearn { Learner, Outcome, Run, Task, Tuning }
+import ./relearn { Learner, Outcome, Run, SaveError, Task, Tuning }
 import ./scoring { is_further_off, is_worse_than }
 import ./tuning { is_no_stronger }
 
@@ -165,6 +165,37 @@ pub fn an_aborted_run_only_leaves_gaps(
   proof_only(is_same_outcome and identical(learner, twin))
 }
 
+// A learner that's resumed with the same task is the saved one in every field, bit for bit, so it
+// answers every later call alike.
+pub fn a_restart_changes_nothing(learner: Learner) -> Learner {
+  claim succeeds and identical(result, learner)
+
+  Learner.resume(learner.save(), learner.task)
+}
+
+// A save suits any valid task that has its length and wraps as it does. The commands are fitted,
+// and the scores are kept exactly if they still apply.
+pub fn an_edit_keeps_what_still_applies(learner: Learner, task: Task) -> Learner {
+  claim succeeds
+    == (task.is_valid()
+      and task.target.size == learner.task.target.size
+      and task.wraps == learner.task.wraps)
+  claim if fails and task.is_valid() { fails SaveError.another_task }
+  claim if succeeds {
+    identical(result.task, task) and task.is_fit_of(result.best_commands, learner.best_commands)
+  }
+
+  claim if succeeds {
+    if task.target == learner.task.target and result.best_commands == learner.best_commands {
+      task.is_fit_of(result.commands, learner.commands) and result.carries_on_from(learner)
+    } else {
+      result.starts_afresh_from(learner)
+    }
+  }
+
+  Learner.resume(learner.save(), task)
+}
+
 // A learner beside its user's own record of the gain. There's a method for each call that changes a
 // learner, so the claims hold for every order of calls.
 pub type Session { learner: Learner, last_set: F64, worked: List<F64> = [] }
@@ -209,4 +240,8 @@ pub fn Session.retune(edit self, tuning: Tuning) {
     @last_set = tuning.gain
     @worked.clear()
   }
+}
+
+pub fn Session.restarted(self, task: Task) -> Session {
+  Session { ..self, learner: Learner.resume(@learner.save(), task) }
 }

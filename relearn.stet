@@ -206,6 +206,7 @@ pub fn Learner.record(edit self, run: Run) -> Outcome fails TraceError {
   }
 
   run_errors = errors_of(@task.target, measured, if @follows_abort { @tuning.delay } else { 0 })
+  proof errors.a_valid_trace_has_valid_errors(@task.target, @counted_samples(measured))
   @follows_abort = false
   @record_errors(run_errors)
 }

@@ -48,9 +48,17 @@ data Snapshot {
 Snapshot is Bytes { is_saved = true }
 
 // Returns bytes for the caller to store, and to pass to resume after a restart.
-pub fn Learner.save(self) -> List<u8> { sealed(save_version, bytes.encode(@snapshot())) }
+pub fn Learner.save(self) -> List<u8> {
+  claim opened(result) is some(intact)
+    and intact.version == save_version
+    and bytes.spells(intact.contents, @snapshot())
+
+  sealed(save_version, bytes.encode(@snapshot()))
+}
 
 fn Learner.snapshot(self) -> Snapshot {
+  claim result.keeps_rules()
+
   Snapshot {
     target: @task.target,
     wraps: @task.wraps,
@@ -71,6 +79,16 @@ fn Learner.snapshot(self) -> Snapshot {
 // Carries on from a save, with its commands fitted to the task as it now stands. If that changes
 // the best commands, or the target has changed, learning starts afresh from the fitted best.
 pub fn Learner.resume(saved: [u8], take task: Task) -> Learner fails TaskError | SaveError {
+  claim never panics
+  claim if succeeds { identical(result.task, old task) }
+  claim if not (old task).is_valid() {
+    fails TaskError
+  } else if opened(saved) is some(intact) {
+    if intact.version != 1 { fails SaveError.unknown_version(_) }
+  } else {
+    fails SaveError.damaged
+  }
+
   task.check()
   intact = opened(saved) else fail SaveError.damaged
   if intact.version != save_version { fail SaveError.unknown_version(intact.version) }
@@ -157,4 +175,29 @@ fn Snapshot.into_learner(take self, take task: Task) -> Learner {
     history: @history,
     task,
   }
+}
+
+// These are for proved.stet, which can't name a private field.
+internal spec fn Learner.carries_on_from(self, saved: Learner) -> Bool {
+  identical(@last_error, saved.last_error) and identical(@snapshot(), Snapshot {
+    ..saved.snapshot(),
+    target: @task.target,
+    commands: @commands,
+    best_commands: @best_commands,
+  })
+}
+
+internal spec fn Learner.starts_afresh_from(self, saved: Learner) -> Bool {
+  identical(@commands, @best_commands)
+    and @errors_to_beat.all(error => error is none)
+    and @history.is_empty()
+    and @last_error is none
+    and @worse_runs == 0
+    and @needs_baseline
+    and identical(@tuning, Tuning {
+      ..saved.tuning,
+      gain: saved.working_gain else saved.tuning.gain,
+    })
+    and identical(@working_gain, saved.working_gain)
+    and @follows_abort == saved.follows_abort
 }
