@@ -45,8 +45,10 @@ This prints `0.0 2.5 5.0 5.0 2.5 0.0`, and then `repeating`, since the small err
 | `best_commands`, `last_error` | The sequence to fall back on, and the last completed run's root mean square error. |
 | `retreat()` | Restores the best commands, halves the gain and restarts the count of worse runs. Call it if the commands are why a run was aborted. |
 | `retune(tuning)` | Changes the settings, and keeps what has been learned. A gain other than the current one forgets the gains that have worked. |
+| `save()` | Returns the learner as bytes, for you to store. It changes nothing and never fails, and the same calls give the same bytes. |
+| `Learner.resume(saved, task)` | Carries on from those bytes, with the saved tuning and the task as it now stands, or fails with a `TaskError` or a `SaveError`. |
 
-An error is the target minus the measurement. A `Stretch` leaves out its `end`. Set the task's `wraps` if each run leads straight into the next, as days do. Every number has to be within ±1e100, so that its square fits in an F64. The package saves nothing, so to carry on after a restart, start a new learner from `best_commands` and a gain that has worked. The current gain may be worn down, and a new learner never rises above the one that it's given.
+An error is the target minus the measurement. A `Stretch` leaves out its `end`. Set the task's `wraps` if each run leads straight into the next, as days do. Every number has to be within ±1e100, so that its square fits in an F64.
 
 If the task wraps, a run's first `delay` samples come from the run before, but unless that was aborted, the learner credits them to the current commands. So the last commands are corrected a run late, and may be worse in a new best than in the old one. To avoid that, run each sequence twice and record only the second run. If a sample can never be measured, lock its command, which otherwise follows its neighbors' errors unchecked.
 
@@ -62,7 +64,58 @@ If the task wraps, a run's first `delay` samples come from the run before, but u
 
 After a retreat, the first completed run that isn't worse is the `:baseline`, whatever its gaps. Worse runs get the usual patience. The one that uses it up shows that the machine has changed, and is the `:baseline`, never another retreat.
 
-When the machine has changed, the gain goes back to the one furthest from zero that has worked, and that run's correction uses it. A gain has worked if it was the current one when a run was `:improved`. If none has, the gain stays. It never rises by itself otherwise, so a drift that's too slow to make runs worse doesn't bring it back. An `error_floor` keeps noise from wearing it down.
+When the machine has changed, the gain goes back to the one furthest from zero that has worked, and that run's correction uses it. A gain has worked if it was the current one when a run was `:improved`. If none has, the gain stays. Apart from that, it only rises by itself when an edited task starts afresh, so a drift that's too slow to make runs worse doesn't bring it back. An `error_floor` keeps noise from wearing it down.
+
+## Saving and resuming
+This program resumes, records one run and saves.
+
+```stet
+import control/relearn { Learner, Task, Tuning }
+import io
+
+fn run_machine(commands: [F64]) -> List<F64?> { commands.map(command => some(0.8 * command)) }
+
+fn main() {
+  task = Task { target: [2.0, 4.0, 2.0], first_commands: [0.0, 0.0, 0.0], low: 0.0, high: 10.0 }
+  file: Path = "oven.save"
+  var learner = if io.exists(file) {
+    Learner.resume(io.read(file), task)
+  } else {
+    Learner(task, Tuning { gain: 0.6, delay: 0, smoothing: 0 })
+  }
+
+  // If a restart cuts this run short, the next start finds it recorded as aborted.
+  var cut_short = copy learner
+  _ = cut_short.record(:aborted)
+  io.save(file, cut_short.save())
+
+  outcome = learner.record(:completed(run_machine(learner.commands)))
+  io.save(file, learner.save())
+  Console.print("{outcome.name}")
+}
+```
+Started twice, it prints `baseline`, and then `improved`.
+
+**Record a run that a restart cut short as aborted,** either after resuming or ahead of time, as above. The learner can't know of it otherwise, and if the task wraps, it would learn from the readings that the run left. Store the bytes in a way that a power cut can't tear, as `io.save` does, since damage is noticed but not mended.
+
+With the same task, a restart makes no difference. If you've edited the task, the next commands and the best commands are both fitted to it. In a locked stretch they become its first commands, and elsewhere one that's outside the limits moves to the nearer limit. The rest stay exactly as they are.
+
+If the target is the same and fitting leaves the best commands the same, everything else carries on as saved. For this, 0 and -0 are the same. Otherwise the old scores no longer apply, so learning starts afresh:
+- The fitted best commands are both the next commands and the ones to fall back on.
+- Every recorded error is forgotten. The report is all `:unknown`, there's no `last_error`, `worse_runs` is 0, and the next accepted trace is the `:baseline`, however bad it is.
+- The gain goes back to the largest that has worked, if any has, and that one still counts as having worked. The other settings stay.
+- If the task wraps, an aborted run still makes the next trace's first `delay` samples missing.
+
+Resuming fails with the first of these that applies:
+
+| Error | Why |
+|-|-|
+| A `TaskError` | The task is invalid, as it would be for a new learner. |
+| `SaveError.damaged` | The bytes aren't a whole, undamaged save, or hold a state that breaks the package's rules. |
+| `SaveError.unknown_version(version)` | The save is intact, but this release doesn't know its format. Today's is version 1, which later releases will go on reading. |
+| `SaveError.another_task` | The task's length, or whether it wraps, differs from the saved one's. |
+
+With a million samples and a full default report, a save is about 110 MB, and saving and resuming take about half a second together.
 
 ## Tuning
 | Setting | Default | Meaning |
@@ -81,7 +134,7 @@ The report is a sign test: an error repeats if it's on one side of the target mo
 A run takes time in proportion to its length plus that of each locked stretch, whatever the smoothing. A million samples take about 0.1 s a run, and 200 MB.
 
 ## What's proved
-These hold for every input and every order of calls. In all of them, a reading that an aborted run left counts as a gap.
+These hold for every input and every order of calls. In all of them, a reading that an aborted run left counts as a gap. Resuming with an edited task has its own rules, which come last. The others are about what happens between such edits, unless they say otherwise.
 
 **The commands**
 - The next commands and the best commands always have the target's length and stay within the limits. In a locked stretch, they're the first commands, bit for bit.
@@ -99,7 +152,7 @@ These hold for every input and every order of calls. In all of them, a reading t
 - End to end: if a run becomes the best, and the next `patience` runs are worse than it, its commands are back by the last of them. Runs that are further off than it never displace it, until its commands are run again. Both hold whatever gaps the runs have.
 
 **The gain**
-- It never changes sign by itself, and is never further from zero than you last set it. Retuning with the current gain doesn't count as setting it.
+- It never changes sign by itself, and is never further from zero than you last set it, even across edits. Retuning with the current gain doesn't count as setting it.
 - A run that shows that the machine has changed brings back the largest gain that has worked since you last set it, if any has. Otherwise only a retreat or retuning changes it.
 
 **Missing samples**
@@ -107,7 +160,14 @@ These hold for every input and every order of calls. In all of them, a reading t
 - A score and `last_error` leave a gap out of both the sum and the count. A gap never replaces an error to beat.
 - A finding comes from just the errors that the latest runs measured at its sample. It's `:unknown` exactly when those are fewer than five, and otherwise `:repeating` exactly when one side of the target leads the other by more than 2√n and the median isn't zero. So it's never `:repeating(0.0)`. If they're all on one side, it's never `:noise`, and its median has their sign.
 
+**Saving and resuming**
+- Resuming a save with the same task always succeeds, and gives the saved learner in every field, bit for bit.
+- With another valid task, it fails as `:another_task` if the length or the wrapping differs, and otherwise succeeds. The commands are then fitted, and the learner carries on or starts afresh, as described above.
+- Whatever the bytes and the task, resuming doesn't panic. It either fails, or gives a learner for that task to which all the rules here apply.
+- A save that's cut short, has extra bytes or has any one byte changed is refused as `:damaged`, unless the task is invalid. An invalid task always gets a `TaskError`.
+
 ### Where the proofs stop
+- Changes to several bytes of a save are left to a 64-bit checksum, which catches accidents but not forgery. A forged save is held to the rules for a learner's state, but real runs needn't have led to that state.
 - Each `:baseline` run replaces the best's score, and one that shows that the machine has changed does so however bad it is. A disturbance that lasts for `patience` runs after a retreat looks just the same. So the best commands aren't proved to have the lowest error ever seen. Nor are they proved to be good where they weren't measured, which includes the last `delay` commands if the task wraps.
 - Scores and corrections are as F64 arithmetic rounds them. The smoothed error is proved to be the exact weighted mean for whole numbers whose size, times (smoothing + 1)², is at most 1e15. For other numbers, the rounding of its sum is only tested.
 - What's proved about gaps in a correction is for a smoothing of up to 30 million.
@@ -117,7 +177,8 @@ That a new command isn't NaN is checked on every correction, by a panic. Tests w
 
 ## What's only tested
 - That the median is worked out correctly, that a repeating error has the sign of the side that leads, and how often noise is called repeating.
-- Which error a refused input gets.
+- Which error a refused task, tuning or trace gets, and that a state that breaks the rules is called `:damaged`.
+- The size of a save, that the same calls give the same bytes, that a stored save of version 1 can be read, and the time and memory that resuming takes.
 - Convergence, on simulated machines with lag, noise, gaps, wear and wrong settings. It depends on your machine and tuning, and isn't guaranteed.
 
-A plain model also checks the outcomes, the commands, `last_error`, `worse_runs` and the report, with every setting varied and retuned. test/readme.sh runs the example above in a new program.
+A plain model also checks the outcomes, the commands, `last_error`, `worse_runs` and the report, with every setting varied and retuned, and the task edited at restarts. test/readme.sh runs both examples above in a new program.

@@ -1,25 +1,37 @@
 #!/bin/sh
-# Adds the package to a new program as README.md says, and runs the example there. The command, the
+# Adds the package to a new program as README.md says, and runs the examples there. The command, the
 # code and the expected output all come from README.md, so none of them can go stale.
 set -eu
 
 package=$PWD
+readme=$package/README.md
 program=$(mktemp -d)
 trap 'rm -rf "$program"' EXIT
 
-name=$(sed -n 's/.*`stet add PATH-TO-THIS-FOLDER \([^`]*\)`.*/\1/p' README.md)
-expected=$(sed -n 's/^This prints `\([^`]*\)`, and then `\([^`]*\)`.*/\1|\2/p' README.md | tr '|' '\n')
-[ -n "$name" ] && [ -n "$expected" ] || { echo "README.md has no command or no output" >&2; exit 1; }
+# Takes the example's number, how many times to start it, and the words before its output.
+check_example() {
+  expected=$(sed -n "s/^$3"' `\([^`]*\)`, and then `\([^`]*\)`.*/\1|\2/p' "$readme" | tr '|' '\n')
+  [ -n "$expected" ] || { echo "README.md has no output for example $1" >&2; exit 1; }
+
+  awk -v wanted="$1" '
+    /^```$/ { inside = 0 }
+    inside { print }
+    /^```stet$/ { inside = (++seen == wanted) }
+  ' "$readme" > src/main.stet
+  stet build src/main.stet --dev -o example
+  printed=$(for _ in $(seq "$2"); do ./example; done)
+  if [ "$printed" != "$expected" ]; then
+    printf 'README.md says:\n%s\nExample %s printed:\n%s\n' "$expected" "$1" "$printed" >&2
+    exit 1
+  fi
+}
+
+name=$(sed -n 's/.*`stet add PATH-TO-THIS-FOLDER \([^`]*\)`.*/\1/p' "$readme")
+[ -n "$name" ] || { echo "README.md has no command" >&2; exit 1; }
 
 mkdir "$program/src"
 cp package.stet "$program"
-sed -n '/^```stet$/,/^```$/p' README.md | sed '/^```/d' > "$program/src/main.stet"
-
 cd "$program"
 stet add "$package" "$name"
-stet build src/main.stet --dev -o example
-printed=$(./example)
-if [ "$printed" != "$expected" ]; then
-  printf 'README.md says:\n%s\nThe example printed:\n%s\n' "$expected" "$printed" >&2
-  exit 1
-fi
+check_example 1 1 'This prints'
+check_example 2 2 'Started twice, it prints'
