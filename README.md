@@ -181,4 +181,4 @@ That a new command isn't NaN is checked on every correction, by a panic. Tests w
 - The size of a save, that the same calls give the same bytes, that a stored save of version 1 can be read, and the time and memory that resuming takes.
 - Convergence, on simulated machines with lag, noise, gaps, wear and wrong settings. It depends on your machine and tuning, and isn't guaranteed.
 
-A plain model also checks the outcomes, the commands, `last_error`, `worse_runs` and the report, with every setting varied and retuned, and the task edited at restarts. test/readme.sh runs both examples above in a new program.
+A plain model also checks the outcomes, the commands, `last_error`, `worse_runs` and the report, with every setting varied and retuned, and the task edited at restarts. `sh slow/readme.sh` runs both examples above in a new program, which can take over a minute.
