@@ -49,10 +49,5 @@ pub proof fn a_changed_byte_always_shows(saved: [u8], changed: [u8], at: Int, by
   claim opened(saved) is none or opened(changed) is none
 
   end = saved.size - checksum_size
-  if at < end {
-    crc.crc64_shows_change(0, saved[..end], at, byte)
-    prove changed[..end] == saved[..end].with_item_at(at, byte)
-  } else if end >= 0 {
-    prove changed[..end] == saved[..end]
-  }
+  if at < end { crc.crc64_shows_change(0, saved[..end], at, byte) }
 }

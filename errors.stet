@@ -104,7 +104,6 @@ pub proof fn a_valid_trace_has_valid_errors(target: [F64], measured: [F64?]) {
   claim are_valid_errors(errors_in(target, measured), target.size)
 
   errors = errors_in(target, measured)
-  prove every at, sample in measured { (errors[at] is none) == (sample is none) }
   prove every at, error in errors {
     if error is some(value) { -2e100 <= value <= 2e100 }
   } by {
@@ -117,6 +116,7 @@ proof fn difference_is_bounded(a: F64, b: F64) {
 
   claim -2e100 <= a - b <= 2e100
 
+  // Rounding keeps the order of numbers, so the extremes are at the ends of the two ranges.
   prove a - 1e100 <= a - b <= a - -1e100
   prove -1e100 - 1e100 <= a - 1e100
   prove a - -1e100 <= 1e100 - -1e100
