@@ -66,6 +66,8 @@ pub spec fn is_valid_trace(measured: [F64?], length: Int) -> Bool {
 }
 
 pub spec fn are_valid_errors(errors: [F64?], length: Int) -> Bool {
+  opaque
+
   errors.size == length and (any error in errors { error is not none }) and every error in errors {
     if error is some(value) { -2e100 <= value <= 2e100 }
   }
