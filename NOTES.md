@@ -1,7 +1,7 @@
 # Notes
 
 ## Open questions about the spec
-None.
+- Should going back to the best commands be gentle too? `max_move` only limits what's learned from a run. A retreat has to restore the best exactly (rule 5), and an edited task's limits and locks have to apply at once (rules 1 and 2), so both can move a command further. So can starting afresh from the best after an edit.
 
 ## Rules that must always hold
 1. The commands always have the length that I started with, and each is within my limits.
@@ -16,11 +16,14 @@ None.
 10. Whatever bytes and task I give, resuming either fails or gives a learner that keeps every rule for that task. No bytes cause a panic, or take time or memory out of proportion to their size.
 11. A save that's cut short, has extra bytes or has any one byte changed is refused as damaged.
 12. Every release reads the saves of all earlier ones.
+13. With `max_move` set, learning never moves a command further than that from one run to the next, however wild the readings are, apart from the rounding of the new command.
+14. Without `max_move`, the commands, outcomes and reports are as they were before that setting was added, bit for bit.
 
 ## Other rules
 - Smoothing uses triangular weights, such as 1 2 3 2 1, shared among the samples that were measured.
 - A command whose sample is missing is corrected from its neighbors within the smoothing, and stays as it is if they're missing too. If the sample is never measured, nothing checks that guess, and near a step in the target it can end up wrong by the size of the step.
 - A command that's locked, or is at a limit that its own error pushes against, stays as it is, and its error isn't spread to its neighbors.
+- A move is cut to `max_move` before it's added to the command. So if `max_move` is under half the gap to the next F64, that command never moves.
 - Unless the task wraps, the last `delay` commands never change, and the first `delay` errors correct nothing.
 - After an aborted run on a task that wraps, a refused trace, `retreat()` and retuning all leave the next accepted trace's first `delay` samples missing. A trace that this leaves empty is refused as `:nothing_measured`.
 - Errors that can't be corrected still count in a run's score and in the report.
@@ -40,3 +43,4 @@ None.
 - A task that I resume with needs valid first commands everywhere, though only the locked ones are used.
 - A command that fitting moved stays moved if I later undo the edit, and forgotten errors don't come back.
 - A save whose state breaks the rules is refused as damaged even if it's also for another task. One that was altered on purpose, with a new checksum and a state that keeps the rules, is accepted.
+- Every save is of version 2, even without `max_move`, so a release that only knows version 1 refuses it as `:unknown_version(2)`.
