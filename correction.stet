@@ -28,7 +28,7 @@ pub fn corrected(task: Task, tuning: Tuning, commands: [F64], errors: [F64?]) ->
   smoothed = smooth(fixable, tuning.smoothing, task.wraps)
   List.filled_by(length, at => {
     if can_move[at] and smoothed[at] is some(error) {
-      within_limits(task, commands[at] + tuning.gain * error)
+      within_limits(task, commands[at] + move_for(tuning, error))
     } else {
       commands[at]
     }
@@ -49,6 +49,11 @@ fn is_pinned(task: Task, command: F64, gain: F64, error: F64?) -> Bool {
   (command == task.high and step > 0.0) or (command == task.low and step < 0.0)
 }
 
+fn move_for(tuning: Tuning, error: F64) -> F64 {
+  step = tuning.gain * error
+  if tuning.max_move is some(furthest) { step.clamp(-furthest, furthest) } else { step }
+}
+
 fn within_limits(task: Task, command: F64) -> F64 {
   proved require task.low <= task.high
 
@@ -60,8 +65,8 @@ fn within_limits(task: Task, command: F64) -> F64 {
   command.clamp(task.low, task.high)
 }
 
-// The rule for a correction, for claims. A command moves by the gain times the smoothed error, and
-// stays bit for bit if it can't move or there's no such error.
+// The rule for a correction, for claims. A command moves by the gain times the smoothed error, up
+// to max_move, and stays bit for bit if it can't move or there's no such error.
 pub spec fn is_correction(
   next: [F64],
   task: Task,
@@ -73,7 +78,7 @@ pub spec fn is_correction(
   next.size == commands.size and tuning.smoothing >= 0 and every at, command in commands {
     if is_movable(task, tuning, commands, errors, at)
         and smoothed_at(fixable, at, tuning.smoothing, task.wraps) is some(error) {
-      next[at] == limited(task, command + tuning.gain * error)
+      next[at] == limited(task, command + capped(tuning.gain * error, tuning.max_move))
     } else {
       identical(next[at], command)
     }
@@ -99,6 +104,11 @@ spec fn is_movable(task: Task, tuning: Tuning, commands: [F64], errors: [F64?], 
   error = sample_at(errors, at + tuning.delay, task.wraps) else return true
   not (command >= task.high and tuning.gain * error > 0.0)
     and not (command <= task.low and tuning.gain * error < 0.0)
+}
+
+spec fn capped(step: F64, max_move: F64?) -> F64 {
+  furthest = max_move else return step
+  if step > furthest { furthest } else if step < -furthest { -furthest } else { step }
 }
 
 spec fn limited(task: Task, command: F64) -> F64 {

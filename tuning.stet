@@ -22,6 +22,9 @@ pub data Tuning {
   patience: Int = 2,
   // How many of the latest completed runs the report covers.
   report_runs: Int = 8,
+  // The furthest that learning may move a command from one run to the next, in the commands' own
+  // units. It doesn't limit a retreat, or fitting the commands to an edited task.
+  max_move: F64? = none,
 }
 
 pub type TuningError =
@@ -33,6 +36,7 @@ pub type TuningError =
   | bad_min_coverage
   | bad_patience
   | bad_report_runs
+  | bad_max_move
 
 TuningError is Shown {
   fn text(self) -> Text {
@@ -45,6 +49,7 @@ TuningError is Shown {
       :bad_min_coverage => "min_coverage must be from 0 to 1"
       :bad_patience => "patience must be at least 1"
       :bad_report_runs => "report_runs must be at least {min_measurements}"
+      :bad_max_move => "max_move must be above 0, and at most {max_magnitude}"
     }
   }
 }
@@ -61,6 +66,7 @@ internal fn Tuning.check(self, length: Size) fails TuningError {
   if not (0.0 <= @min_coverage <= 1.0) { fail :bad_min_coverage }
   if @patience < 1 { fail :bad_patience }
   if @report_runs < min_measurements { fail :bad_report_runs }
+  if @max_move is some(furthest) and not (0.0 < furthest <= max_magnitude) { fail :bad_max_move }
 }
 
 pub spec fn Tuning.is_valid(self, length: Int) -> Bool {
@@ -72,6 +78,7 @@ pub spec fn Tuning.is_valid(self, length: Int) -> Bool {
     and 0.0 <= @min_coverage <= 1.0
     and @patience >= 1
     and @report_runs >= 5
+    and if @max_move is some(furthest) { 0.0 < furthest <= 1e100 }
 }
 
 // Whether a gain lies between zero and the other.

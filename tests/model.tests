@@ -174,7 +174,9 @@ fn Model.next_command(self, at: Int, errors: Map<Int, F64>) -> F64 {
   }
 
   if total_weight == 0.0 { return @commands[at] }
-  min(max(@commands[at] + @tuning.gain * (total / total_weight), @task.low), @task.high)
+  var step = @tuning.gain * (total / total_weight)
+  if @tuning.max_move is some(furthest) and step.abs() > furthest { step = step.sign() * furthest }
+  min(max(@commands[at] + step, @task.low), @task.high)
 }
 
 fn Model.finding(self, at: Int) -> Finding {
@@ -200,6 +202,7 @@ type Position = Int where 0 <= it < longest
 type Level = Int where -6 <= it <= 6
 type Patience = Int where 1 <= it <= 3
 type ReportRuns = Int where 5 <= it <= 9
+type MoveQuarters = Int where 1 <= it <= 12
 
 // The readings are whole numbers, so that sums don't round and the two have to agree exactly.
 data Reading { level: Level, is_missing: Bool, is_seen_anyway: Bool }
@@ -213,6 +216,7 @@ data Settings {
   coverage_fifths: Int where 0 <= it <= 5,
   patience: Patience,
   report_runs: ReportRuns,
+  max_move_quarters: MoveQuarters?,
 }
 
 type Edit = target(Position, Level) | limits(Level, Level) | lock(Position) | unlock | first(Level)
@@ -245,6 +249,7 @@ fn Settings.tuning(self, length: Int) -> Tuning {
     min_coverage: F64(@coverage_fifths) / 5.0,
     patience: @patience,
     report_runs: @report_runs,
+    max_move: @max_move_quarters.map(quarters => F64(quarters) / 4.0),
   }
 }
 
