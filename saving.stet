@@ -5,7 +5,7 @@ part of relearn
 import bytes { Bytes }
 import ./envelope { opened, sealed }
 
-const save_version: u32 = 1
+const save_version: u32 = 2
 
 pub type SaveError =
   // The bytes aren't a whole, undamaged save, or hold a state that breaks a learner's rules.
@@ -25,7 +25,8 @@ SaveError is Shown {
   }
 }
 
-// What a save of version 1 holds. Later releases have to go on reading it.
+// What a save holds. Later releases have to go on reading it. Version 1 differs only in that its
+// tuning has no max_move, which is read as none.
 //
 // Of the task, it has just what's needed to judge an edit. With the locks in it, a short save could
 // list enough long stretches to take hours to check.
@@ -84,14 +85,14 @@ pub fn Learner.resume(saved: [u8], take task: Task) -> Learner fails TaskError |
   claim if not (old task).is_valid() {
     fails TaskError
   } else if opened(saved) is some(intact) {
-    if intact.version != 1 { fails SaveError.unknown_version(_) }
+    if intact.version is not 1 | 2 { fails SaveError.unknown_version(_) }
   } else {
     fails SaveError.damaged
   }
 
   task.check()
   intact = opened(saved) else fail SaveError.damaged
-  if intact.version != save_version { fail SaveError.unknown_version(intact.version) }
+  if not (1 <= intact.version <= save_version) { fail SaveError.unknown_version(intact.version) }
   snapshot = bytes.try_decode<Snapshot>(intact.contents) else fail SaveError.damaged
   if not snapshot.keeps_rules() { fail SaveError.damaged }
   if snapshot.target.size != task.target.size or snapshot.wraps != task.wraps {

@@ -12,8 +12,13 @@ fn during_a_row() -> Snapshot {
 
 fn Snapshot.save(self) -> List<u8> { sealed(save_version, bytes.encode(self)) }
 
+test "a save is of version 2, so that a release without max_move doesn't call it damaged" {
+  saved = Learner(pair, plain).save()
+  expect opened(saved)?.version == 2
+}
+
 test "an intact save of an unknown version is refused as that, whatever it holds or is for" {
-  version = u32(each(0, 2, 0xffff_ffff))
+  version = u32(each(0, 3, 0xffff_ffff))
   contents = bytes.encode(during_a_row())
   saved = sealed(version, contents[..each(0, contents.size)])
   expect Learner.resume(saved, each(pair, single)) fails SaveError.unknown_version(version)
@@ -28,6 +33,7 @@ test "an intact save whose state breaks a rule is damaged, even if it's for anot
     Snapshot { ..good, target: [] },
     Snapshot { ..good, tuning: Tuning { ..plain, delay: 2 } },
     Snapshot { ..good, tuning: Tuning { ..plain, smoothing: 1 << 40 } },
+    Snapshot { ..good, tuning: Tuning { ..plain, max_move: 0.0 } },
     Snapshot { ..good, commands: [4.5] },
     Snapshot { ..good, best_commands: [4.0; 3] },
     Snapshot { ..good, worse_runs: -1 },
@@ -57,6 +63,7 @@ test "so is one that holds a number that can't be worked with" {
   bad = each(
     Snapshot { ..good, target: [10.0, number] },
     Snapshot { ..good, tuning: Tuning { ..plain, gain: number }, working_gain: none },
+    Snapshot { ..good, tuning: Tuning { ..plain, max_move: number } },
     Snapshot { ..good, commands: [4.5, number] },
     Snapshot { ..good, best_commands: [4.0, number] },
     Snapshot { ..good, working_gain: number },

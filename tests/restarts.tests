@@ -167,3 +167,11 @@ test "a save that the first release wrote can still be read" {
   _ = learner.record(:aborted)
   expect Learner.resume(version_1, daily) == learner
 }
+
+// Never write this one again either.
+const version_2: [u8] = embed "version_2.save"
+
+test "a save from the release that added max_move can still be read" {
+  learner = after_runs_of([2.0, 9.0, 5.0], tens, Tuning { ..usual, max_move: 0.75 })
+  expect Learner.resume(version_2, tens) == learner
+}
