@@ -54,4 +54,11 @@ fn main() {
 
   outcome = learner.record(:completed(List.filled(length, some(7.0))))
   if outcome != :baseline or learner.tuning.gain != 0.5 { panic("the gain didn't come back") }
+
+  // One wild reading is smoothed over many commands, and none of them moves further than max_move.
+  var gentle = Learner(task, Tuning { ..learner.tuning, max_move: 0.25 })
+  var wild = List.filled(length, some(8.0))
+  wild[length / 2] = -1e100
+  _ = gentle.record(:completed(wild))
+  if gentle.commands.max() != 0.25 { panic("max_move didn't apply") }
 }

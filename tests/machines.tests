@@ -79,6 +79,17 @@ test "it learns through noise and gaps" {
   expect worst_miss(learner.commands, machine) < 0.03
 }
 
+test "with max_move, a wild reading doesn't throw the machine, and it still learns its trace" {
+  var learner = Learner(hump_task(), Tuning { gain: 0.5, delay: 3, max_move: 0.1 })
+  var rng = random.new(7)
+  var measured = Machine {}.run(learner.commands, edit rng)
+  measured[100] = -999.0
+  _ = learner.record(:completed(measured))
+  expect learner.commands.max() == 0.1
+  expect practice(edit learner, Machine {}, 25).all(outcome => outcome == :improved)
+  expect worst_miss(learner.commands, Machine {}) < 0.001
+}
+
 test "a gain that's far too high is lowered until the runs converge" {
   var learner = Learner(hump_task(), Tuning { gain: each(3.0, 6.0, 10.0), delay: 3 })
   _ = practice(edit learner, Machine {}, 30)
@@ -286,12 +297,20 @@ test "no mix of extreme numbers panics or gives NaN" (
     delay: 1,
     smoothing: each(0, 1, 3),
     tolerance: each(0.0, 1e100),
+    max_move: each(none, some(5e-324), some(1.0), some(1e100)),
   }
 
   var learner = Learner(task, tuning)
   for run in runs.repeat(3) {
     if run.all(sample => sample is none) { continue }
-    _ = learner.record(:completed(run.map(sample => sample.map(number => number.value))))
+    before = learner.commands
+    outcome = learner.record(:completed(run.map(sample => sample.map(number => number.value))))
+    if outcome != :retreated and tuning.max_move is some(furthest) {
+      for at, command in before {
+        expect command - furthest <= learner.commands[at] <= command + furthest
+      }
+    }
+
     expect Learner.resume(learner.save(), task) == learner
     expect learner.commands.all(command => -1e100 <= command <= 1e100)
     expect learner.last_error is some(error) and error.is_finite()
