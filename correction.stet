@@ -143,3 +143,43 @@ pub proof fn only_measurements_move_a_command(
       == (near + tuning.delay).floor_mod(commands.size)
   }
 }
+
+// Whether no command has moved too far. Each bound rounds just as a new command does.
+pub spec fn is_within_reach(next: [F64], commands: [F64], furthest: F64) -> Bool {
+  next.size == commands.size
+    and every at, command in commands { command - furthest <= next[at] <= command + furthest }
+}
+
+pub proof fn a_correction_stays_within_reach(
+  next: [F64],
+  task: Task,
+  tuning: Tuning,
+  commands: [F64],
+  errors: [F64?],
+) {
+  require task.is_valid(), tuning.is_valid(task.target.size), task.allows(commands)
+  require task.allows(next), is_correction(next, task, tuning, commands, errors)
+
+  claim if tuning.max_move is some(furthest) { is_within_reach(next, commands, furthest) }
+
+  furthest = tuning.max_move else return
+  fixable = fixable_errors(task, tuning, commands, errors)
+  prove every at, command in commands { command - furthest <= next[at] <= command + furthest } by {
+    a_step_stays_within_reach(command, 0.0, furthest)
+    if smoothed_at(fixable, at, tuning.smoothing, task.wraps) is some(error) {
+      a_step_stays_within_reach(command, capped(tuning.gain * error, tuning.max_move), furthest)
+    }
+  }
+}
+
+proof fn a_step_stays_within_reach(command: F64, step: F64, furthest: F64) {
+  require -1e100 <= command <= 1e100, 0.0 < furthest <= 1e100
+
+  claim command - furthest <= command <= command + furthest
+  claim if -furthest <= step <= furthest {
+    command - furthest <= command + step <= command + furthest
+  }
+
+  prove command - furthest == command + -furthest
+  prove command + -furthest <= command + 0.0 <= command + furthest
+}

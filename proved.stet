@@ -1,6 +1,7 @@
 // Laws about several calls. Each function makes the calls as a user would, and its claims are
 // proved for every input.
 
+import ./correction { a_correction_stays_within_reach, is_within_reach }
 import ./errors { errors_in, is_part_of, is_valid_trace }
 import ./relearn { Learner, Outcome, Run, SaveError, Task, Tuning }
 import ./scoring { is_further_off, is_worse_than }
@@ -124,6 +125,29 @@ pub fn a_disturbance_never_undoes_a_retreat(edit learner: Learner, later: [List<
 
     _ = learner.record(:completed(trace))
   }
+}
+
+// Takes a learner in any state, and any run, however wild. Unless that causes a retreat, no command
+// moves further than max_move.
+pub fn no_reading_throws_a_command(edit learner: Learner, run: Run) -> Outcome {
+  spec start = old learner
+
+  claim if start.tuning.max_move is some(furthest) and succeeds and result != :retreated {
+    is_within_reach(learner.commands, start.commands, furthest)
+  }
+
+  outcome = learner.record(run)
+  proof if run is :completed(trace) and outcome is not :worse | :retreated {
+    a_correction_stays_within_reach(
+      learner.commands,
+      learner.task,
+      learner.tuning,
+      start.commands,
+      start.errors_for(trace),
+    )
+  }
+
+  outcome
 }
 
 // What a caller can do between two completed runs.

@@ -22,3 +22,10 @@ test "so does the law about a disturbance after a retreat" {
   a_disturbance_never_undoes_a_retreat(edit learner, [[9.0, none], [1.0, -5.0]])
   expect learner.commands == [0.0, 0.0] and learner.worse_runs == 2
 }
+
+test "so does the law about max_move" {
+  task = Task { target: [1.0, 1.0], first_commands: [0.0, 0.0], low: -9.0, high: 9.0 }
+  var learner = Learner(task, Tuning { gain: 0.5, delay: 0, smoothing: 0, max_move: 2.0 })
+  expect no_reading_throws_a_command(edit learner, :completed([-999.0, 999.0])) == :baseline
+  expect learner.commands == [2.0, -2.0]
+}
