@@ -112,7 +112,7 @@ Resuming fails with the first of these that applies:
 |-|-|
 | A `TaskError` | The task is invalid, as it would be for a new learner. |
 | `SaveError.damaged` | The bytes aren't a whole, undamaged save, or hold a state that breaks the package's rules. |
-| `SaveError.unknown_version(version)` | The save is intact, but this release doesn't know its format. Today's is version 1, which later releases will go on reading. |
+| `SaveError.unknown_version(version)` | The save is intact, but this release doesn't know its format. Today's is version 2, which later releases will go on reading. A save of version 1 resumes with no `max_move`. |
 | `SaveError.another_task` | The task's length, or whether it wraps, differs from the saved one's. |
 
 With a million samples and a full default report, a save is about 110 MB, and saving and resuming take about half a second together.
@@ -128,6 +128,9 @@ With a million samples and a full default report, a save is about 110 MB, and sa
 | `patience` | 2 | How many worse runs in a row it takes to retreat. |
 | `min_coverage` | 0.8 | To become the best, a run has to measure this fraction of the samples that the best is scored on. Lower it if most runs are `:partial`, or the best stays behind, and a retreat loses all that was learned since. |
 | `report_runs` | 8 | How many of the latest completed runs the report covers. A sample is `:unknown` unless five of them measured it. |
+| `max_move` | none | The furthest that learning may move a command from one run to the next, in the commands' own units. It has to be above 0 and at most 1e100. Choose the largest change that your machine could safely take by mistake. A small one takes more runs to learn a large error: with 2, a command that's 30 off needs at least 15. |
+
+`max_move` keeps one bad reading from throwing the machine a long way. Each command's move is cut on its own, after smoothing, and the part that's cut off is dropped. Runs are still judged and reported by their whole errors, and the gain isn't changed to fit. Setting, changing or removing it by `retune` applies from the next run that you record. **It doesn't limit a retreat, or resuming with an edited task.** Those restore or fit the commands at once, however far that moves them.
 
 The report is a sign test: an error repeats if it's on one side of the target more often than chance would explain, and its median isn't zero. By default it calls pure noise repeating at up to 7% of samples, so trust a stretch more than a lone sample.
 
@@ -140,7 +143,8 @@ These hold for every input and every order of calls. In all of them, a reading t
 - The next commands and the best commands always have the target's length and stay within the limits. In a locked stretch, they're the first commands, bit for bit.
 - A refused trace and a refused tuning change nothing at all. Valid input is never refused, apart from a trace that holds only what an aborted run left.
 - If the task doesn't wrap, an aborted run changes nothing at all. If it does, the next accepted trace leaves the learner exactly as if you had passed its first `delay` samples as missing, and recorded no aborted run.
-- In a correction, each command that can move does so by the gain times its shifted, smoothed error, up to its limit. The others stay as they are.
+- In a correction, each command that can move does so by the gain times its shifted, smoothed error, cut to any `max_move`, and up to its limit. The others stay as they are.
+- With `max_move` set, recording a run leaves each command between its old value minus `max_move` and its old value plus `max_move`, as F64 rounds those two, unless the run causes a retreat.
 - No index or integer sum can panic.
 
 **The best run, and retreats**
@@ -178,7 +182,8 @@ That a new command isn't NaN is checked on every correction, by a panic. Tests w
 ## What's only tested
 - That the median is worked out correctly, that a repeating error has the sign of the side that leads, and how often noise is called repeating.
 - Which error a refused task, tuning or trace gets, and that a state that breaks the rules is called `:damaged`.
-- The size of a save, that the same calls give the same bytes, that a stored save of version 1 can be read, and the time and memory that resuming takes.
+- The size of a save, that the same calls give the same bytes, that stored saves of versions 1 and 2 can be read, and the time and memory that resuming takes.
+- That without `max_move`, the commands, outcomes and reports match those of the release before it, bit for bit.
 - Convergence, on simulated machines with lag, noise, gaps, wear and wrong settings. It depends on your machine and tuning, and isn't guaranteed.
 
 A plain model also checks the outcomes, the commands, `last_error`, `worse_runs` and the report, with every setting varied and retuned, and the task edited at restarts. `sh slow/readme.sh` runs both examples above in a new program, which can take over a minute.
