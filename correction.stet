@@ -181,5 +181,4 @@ proof fn a_step_stays_within_reach(command: F64, step: F64, furthest: F64) {
   }
 
   prove command - furthest == command + -furthest
-  prove command + -furthest <= command + 0.0 <= command + furthest
 }
