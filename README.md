@@ -137,50 +137,55 @@ The report is a sign test: an error repeats if it's on one side of the target mo
 A run takes time in proportion to its length plus that of each locked stretch, whatever the smoothing. A million samples take about 0.1 s a run, and 200 MB.
 
 ## What's proved
-These hold for every input and every order of calls. In all of them, a reading that an aborted run left counts as a gap. Resuming with an edited task has its own rules, which come last. The others are about what happens between such edits, unless they say otherwise.
+These hold for every input and every order of calls. Resuming with an edited task has its own rules, which come last, and the others apply between such edits. A gap is a sample that wasn't measured, or a reading that an aborted run left.
 
 **The commands**
 - The next commands and the best commands always have the target's length and stay within the limits. In a locked stretch, they're the first commands, bit for bit.
-- A refused trace and a refused tuning change nothing at all. Valid input is never refused, apart from a trace that holds only what an aborted run left.
-- If the task doesn't wrap, an aborted run changes nothing at all. If it does, the next accepted trace leaves the learner exactly as if you had passed its first `delay` samples as missing, and recorded no aborted run.
-- In a correction, each command that can move does so by the gain times its shifted, smoothed error, cut to any `max_move`, and up to its limit. The others stay as they are.
-- With `max_move` set, recording a run leaves each command between its old value minus `max_move` and its old value plus `max_move`, as F64 rounds those two, unless the run causes a retreat.
+- A refused trace or tuning changes nothing. A valid task, tuning or trace is never refused, unless the trace holds only what an aborted run left.
+- An aborted run changes nothing, except that if the task wraps, the next accepted trace's first `delay` samples count as gaps.
+- A correction moves each command by the gain times its shifted, smoothed error, cut to any `max_move`, and stops at the limits. A command stays as it is if it's locked, is at a limit that its own error pushes against, or is one of the last `delay` in a task that doesn't wrap.
+- With `max_move` set, recording a run moves no command further than that, apart from rounding, unless the run causes a retreat.
 - No index or integer sum can panic.
 
 **The best run, and retreats**
-- Each run gets the outcome in the table above, by the root mean square error over the samples that it shares with the best. NOTES.md has the rules for gaps.
-- A run is never `:improved` unless it was closer than the best at some sample, and never `:worse` or `:retreated` unless it was further off at one. For this, another run's error stands in where the best had a gap. The best commands are only ever replaced by those of an `:improved` run.
-- The worse run that uses up the patience has to cause a retreat, or be the `:baseline` if there has just been one. No other run causes a retreat. A `:partial` or aborted run doesn't reset the count.
-- Except just after a retreat, a run that starts a row of worse ones is never cleared by runs that differ from it only by having more gaps.
+- Each run gets the outcome in the table above. It's compared with the best run by root mean square error, over the samples that both measured. NOTES.md has the rules for gaps.
+- Only an `:improved` run replaces the best commands.
+- A run is never `:improved` unless it was closer to the target than the best run at some sample. It's never `:worse` or `:retreated` unless it was further off at one. Where the best run had a gap, another run's error is used.
+- `patience` worse runs in a row cause a retreat, and no other run does. If they come straight after a retreat, the last is the `:baseline` instead. A `:partial` or aborted run doesn't restart the count.
+- Gaps can't hide a bad run: if a `:worse` run starts the count, the same readings with more gaps never restart it. This doesn't hold straight after a retreat.
 - A retreat restores the best commands bit for bit, and halves the gain. After it, fewer than `patience` worse runs change neither the commands, the best commands, their score nor the gain.
-- End to end: if a run becomes the best, and the next `patience` runs are worse than it, its commands are back by the last of them. Runs that are further off than it never displace it, until its commands are run again. Both hold whatever gaps the runs have.
+- If a run becomes the best, and your next `patience` calls all record runs that are worse than it, its commands are back by the last of them, whatever the gaps.
+- Runs with a higher error than the best run never take its place, whatever the gaps. This lasts until the next `:baseline`, which gives the best commands a new score.
 
 **The gain**
 - It never changes sign by itself, and is never further from zero than you last set it, even across edits. Retuning with the current gain doesn't count as setting it.
-- A run that shows that the machine has changed brings back the largest gain that has worked since you last set it, if any has. Otherwise only a retreat or retuning changes it.
+- If `patience` worse runs come straight after a retreat, the gain goes back to the largest that has worked since you last set it, if any has. Otherwise only a retreat or retuning changes it.
 
-**Missing samples**
-- In a correction, the smoothed error is divided by the weight of just the samples that were measured. A command stays as it is if none within its smoothing was.
-- A score and `last_error` leave a gap out of both the sum and the count. A gap never replaces an error to beat.
-- A finding comes from just the errors that the latest runs measured at its sample. It's `:unknown` exactly when those are fewer than five, and otherwise `:repeating` exactly when one side of the target leads the other by more than 2√n and the median isn't zero. So it's never `:repeating(0.0)`. If they're all on one side, it's never `:noise`, and its median has their sign.
+**Gaps and the report**
+- Smoothing gives a gap no weight, so it never counts as zero error. A command stays as it is if there are only gaps within its smoothing.
+- A run's score and `last_error` leave gaps out. Where a new best run has a gap, later runs are still held to the earlier error there.
+- The report on a sample uses just the n errors that the latest `report_runs` runs measured there. It's `:unknown` if n is under five. It's `:repeating` if those on one side of the target outnumber those on the other by more than 2√n, and their median isn't zero. Otherwise it's `:noise`.
+- Errors that are all on one side are never called `:noise`, or reported with the wrong sign.
 
 **Saving and resuming**
 - Resuming a save with the same task always succeeds, and gives the saved learner in every field, bit for bit.
-- With another valid task, it fails as `:another_task` if the length or the wrapping differs, and otherwise succeeds. The commands are then fitted, and the learner carries on or starts afresh, as described above.
-- Whatever the bytes and the task, resuming doesn't panic. It either fails, or gives a learner for that task to which all the rules here apply.
+- With another valid task, it fails as `:another_task` if the length or the wrapping differs. Otherwise it succeeds, and follows the rules for an edited task under "Saving and resuming" above.
+- Whatever the bytes and the task, resuming doesn't panic. It either fails, or gives a learner for that task that keeps all the rules here.
 - A save that's cut short, has extra bytes or has any one byte changed is refused as `:damaged`, unless the task is invalid. An invalid task always gets a `TaskError`.
 
 ### Where the proofs stop
-- Changes to several bytes of a save are left to a 64-bit checksum, which catches accidents but not forgery. A forged save is held to the rules for a learner's state, but real runs needn't have led to that state.
-- Each `:baseline` run replaces the best's score, and one that shows that the machine has changed does so however bad it is. A disturbance that lasts for `patience` runs after a retreat looks just the same. So the best commands aren't proved to have the lowest error ever seen. Nor are they proved to be good where they weren't measured, which includes the last `delay` commands if the task wraps.
-- Scores and corrections are as F64 arithmetic rounds them. The smoothed error is proved to be the exact weighted mean for whole numbers whose size, times (smoothing + 1)², is at most 1e15. For other numbers, the rounding of its sum is only tested.
+- **The best commands aren't proved to be good, or the best that you've run.** Each `:baseline` replaces their score, and after a retreat it can be any amount worse. One wild reading in a `:baseline` can let harmful commands become the best. And a score says nothing about commands whose effect the run didn't measure, such as the last `delay` commands of a task that wraps.
+- **A retreat isn't proved to lower the gain for long.** The learner takes `patience` worse runs after a retreat to mean that the machine has changed, though a disturbance or bad best commands look the same. If the task wraps and the gain is too high, this can repeat until the best commands reach your limits. REVIEWS.md has a case.
+- **`max_move` limits each move, and not their total.** A sensor that stays wrong can take a command to its limit, one move at a time.
+- Changes to several bytes of a save are left to a 64-bit checksum, which catches accidents but not forgery. A forged save still has to keep the rules, but can hold commands that were never learned.
+- Scores and corrections are rounded as F64s. The smoothed error is proved to be the weighted mean only for whole numbers up to 1e15 / (smoothing + 1)². For other numbers, that's only tested.
 - What's proved about gaps in a correction is for a smoothing of up to 30 million.
 
 ## What's checked at run time
 That a new command isn't NaN is checked on every correction, by a panic. Tests with the most extreme numbers that are accepted don't reach it.
 
 ## What's only tested
-- That the median is worked out correctly, that a repeating error has the sign of the side that leads, and how often noise is called repeating.
+- That the medians in the report are right, that a repeating error has the sign of the side that leads, and how often noise is called repeating.
 - Which error a refused task, tuning or trace gets, and that a state that breaks the rules is called `:damaged`.
 - The size of a save, that the same calls give the same bytes, that stored saves of versions 1 and 2 can be read, and the time and memory that resuming takes.
 - That without `max_move`, the commands, outcomes and reports match those of the release before it, bit for bit.
