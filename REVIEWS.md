@@ -59,6 +59,6 @@ README.md or NOTES.md names the rule behind each of these, but they could hurt a
 
 1. **A command whose sample is never measured can go much further wrong than NOTES.md says.** It says "by the size of the step". The target is twenty 0s and then twenty 10s, the first commands are 0, the smoothing is 3, and samples 25 to 30 are never measured. Command 27, which should be 10, is 42 after 100 runs and 97 after 2,000, and every run after the first is `:improved`. With the default smoothing and samples 21 and 22 missing, command 21 reaches 28.6. README.md says to lock such commands, but a sensor can die unnoticed.
 2. **A large error that can't be corrected turns retreats off.** The target is 300, 10, 10, 10, the first commands are 0, 9, 9, 9 with the first one locked, and the smoothing is 0. With a gain of 3, the other three end up swinging between -100 and 100. With -0.5, they go to -100 and stay. After 200 runs, both are `:steady` with the gain unchanged. If the first target is 0, retreats catch both.
-3. **`max_move` can triple the overshoot beside a stretch that's out of reach.** Of 24 samples, the target is 200 at samples 17 to 19 and 10 elsewhere, and the first commands are 10. Without `max_move`, command 16 peaks at 43, and is above 20 for 5 runs. With a `max_move` of 1, it climbs to 92, and is above 20 for 157 runs, with no retreat. README.md only warns that learning takes more runs.
+3. **`max_move` can more than double the overshoot beside a stretch that's out of reach.** Of 24 samples, the target is 200 at samples 17 to 19 and 10 elsewhere, and the first commands are 10. Without `max_move`, command 16 peaks at 43, and is above 20 for 5 runs. With a `max_move` of 1, it climbs to 92, and is above 20 for 157 runs, with no retreat. README.md only warns that learning takes more runs.
 4. **Passing disturbances can stop learning for good, in spite of `error_floor`.** The target and the first commands are four 10s, the smoothing is 0 and the `error_floor` 0.1. For 20 weeks, the last two runs of every seven read 1 low, and each such pair halves the gain, though the commands never moved. Then the machine reads 3 low for good. No gain has worked, so none comes back: 1,000 runs later the gain is 4.8e-7, the error is 2.999, and the runs are `:improved`. It's the same if a trained learner's gain is retuned to 0.4 before those weeks. Nor does resuming with a higher limit bring back a worn gain, so commands that were held at 8 had only reached 8.001 after 1,000 runs.
 5. **A sensor that reads wild once and then dies leaves the learner one bad reading from losing everything.** The target is ten 10s, the first commands are 0, and the smoothing is 0. Sample 3 reads -999 in run 2, and is missing from then on. The other commands reach 10, but the runs are `:partial`, though they meet `min_coverage`. One -999 at sample 7 in run 100 then counts as the second worse run in a row, and all the commands go back to 0.
