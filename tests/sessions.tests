@@ -16,6 +16,14 @@ pub fn runs_of(edit learner: Learner, levels: [F64]) -> List<Outcome> {
   levels.map(level => learner.record(:completed(List.filled(4, some(level)))))
 }
 
+// Records a run, and checks that a restart just before it would have made no difference.
+pub fn run_of(edit learner: Learner, trace: [F64?]) -> Outcome {
+  var restarted = Learner.resume(learner.save(), learner.task)
+  outcome = learner.record(:completed(trace))
+  expect restarted.record(:completed(trace)) == outcome and restarted == learner
+  outcome
+}
+
 // Its best run had an error of 1. With the usual gain, that run's commands were 4.
 fn just_retreated(gain: F64 = usual.gain) -> Learner {
   var learner = Learner(tens, Tuning { ..usual, gain })
