@@ -150,6 +150,33 @@ pub fn no_reading_throws_a_command(edit learner: Learner, run: Run) -> Outcome {
   outcome
 }
 
+// Takes a command whose own sample is missing, and was last measured up to four runs ago. If it's
+// at a limit that the error then pushes against, only a retreat can move it.
+pub fn a_gap_never_frees_a_command_from_its_limit(
+  edit learner: Learner,
+  trace: [F64?],
+  at: Int,
+  age: Int,
+) -> Outcome {
+  spec start = old learner
+  spec sample = (at + start.tuning.delay) % start.commands.size
+
+  proved require 0 <= at < learner.commands.size and 1 <= age <= 4
+
+  claim if succeeds
+      and result != :retreated
+      and start.has_missed(trace, sample, age - 1)
+      and start.past_error(age, sample) is some(error) {
+    spec command = start.commands[at]
+    spec push = learner.tuning.gain * error
+    if (command == start.task.high and push > 0.0) or (command == start.task.low and push < 0.0) {
+      identical(learner.commands[at], command)
+    }
+  }
+
+  learner.record(:completed(trace))
+}
+
 // What a caller can do between two completed runs.
 pub type Call = abort | retreat | retune(Tuning)
 

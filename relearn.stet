@@ -450,6 +450,19 @@ internal spec fn Learner.awaits_baseline(self) -> Bool { @needs_baseline }
 
 internal spec fn Learner.counts_every_sample(self) -> Bool { not @follows_abort }
 
+// The error that a completed run measured. The latest run has an age of 1.
+internal spec fn Learner.past_error(self, age: Int, at: Int) -> F64? {
+  run = try @history.get(@history.size - age)
+  try run.get(at)
+}
+
+// Whether a sample is missing from a trace, and from so many completed runs before it.
+internal spec fn Learner.has_missed(self, trace: [F64?], at: Int, run_count: Int) -> Bool {
+  @counted_samples(trace).get(at) is some(none)
+    and @history.size >= run_count
+    and every age in 1..=run_count { @past_error(age, at) is none }
+}
+
 internal spec fn Learner.is_after_abort_of(self, twin: Learner) -> Bool {
   twin.task.wraps and identical(self, Learner { ..twin, follows_abort: true })
 }
