@@ -17,7 +17,8 @@
 11. A save that's cut short, has extra bytes or has any one byte changed is refused as damaged.
 12. Every release reads the saves of all earlier ones.
 13. With `max_move` set, learning never moves a command further than that from one run to the next, however wild the readings are, apart from the rounding of the new command.
-14. Without `max_move`, the commands, outcomes and reports are as they were before that setting was added, bit for bit.
+14. Without `max_move`, the commands, outcomes and reports are as they were before that setting was added, bit for bit, except where README.md's rules under "Missing samples" change them.
+15. A command doesn't move by learning while its sample is missing, if its recent error holds it at a limit.
 
 ## Other rules
 - Smoothing uses triangular weights, such as 1 2 3 2 1, shared among the samples that were measured.

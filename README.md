@@ -66,6 +66,11 @@ After a retreat, the first completed run that isn't worse is the `:baseline`, wh
 
 When the machine has changed, the gain goes back to the one furthest from zero that has worked, and that run's correction uses it. A gain has worked if it was the current one when a run was `:improved`. If none has, the gain stays. Apart from that, it only rises by itself when an edited task starts afresh, so a drift that's too slow to make runs worse doesn't bring it back. An `error_floor` keeps noise from wearing it down.
 
+## Missing samples
+A sample's *recent error* is the latest one measured there in the four completed runs before the one that you're recording.
+
+A command whose own sample (after the delay) is missing follows its neighbors within the smoothing. But it stays as it is if it's at a limit that its recent error pushes against, by the gain that this correction uses.
+
 ## Saving and resuming
 This program resumes, records one run and saves.
 

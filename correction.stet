@@ -1,30 +1,46 @@
 // Folds the errors of one run into the commands for the next.
 
+import ./recent { Recent }
 import ./smoothing { gaps_have_no_weight, sample_at, smooth, smoothed_at }
 import ./task { Task }
 import ./tuning { Tuning }
 
 // An error is the target minus the measurement, or none where the sample is missing.
-pub fn corrected(task: Task, tuning: Tuning, commands: [F64], errors: [F64?]) -> List<F64> {
+pub fn corrected(
+  task: Task,
+  tuning: Tuning,
+  commands: [F64],
+  errors: [F64?],
+  recents: [Recent],
+) -> List<F64> {
   proved require task.is_valid() and tuning.is_valid(task.target.size)
-  proved require task.allows(commands) and errors.size == commands.size
+  proved require task.allows(commands) and errors.size == recents.size == commands.size
 
   claim task.allows(result)
-  claim is_correction(result, task, tuning, commands, errors)
+  claim is_correction(result, task, tuning, commands, errors, recents)
 
   length = commands.size
   shifted = shift_back(errors, tuning.delay, task.wraps)
   locks = task.locks()
   can_move = List.filled_by(length, at => {
     shows_in_run = task.wraps or at + tuning.delay < length
-    shows_in_run and not locks[at] and not is_pinned(task, commands[at], tuning.gain, shifted[at])
+    latest: Recent = if shifted[at] is some(error) {
+      :measured(error)
+    } else {
+      recents[(at + tuning.delay) % length]
+    }
+
+    shows_in_run and not locks[at] and not is_held(task, commands[at], tuning.gain, latest)
   })
 
   // The error of a command that can't move never goes away. If smoothing spread it, it would push
   // the neighbors further off on every run.
   fixable = List.filled_by(length, at => if can_move[at] { shifted[at] } else { none })
-  prove every at, is_free in can_move { is_free == is_movable(task, tuning, commands, errors, at) }
-  prove identical(fixable, fixable_errors(task, tuning, commands, errors))
+  prove every at, is_free in can_move {
+    is_free == is_movable(task, tuning, commands, errors, recents, at)
+  }
+
+  prove identical(fixable, fixable_errors(task, tuning, commands, errors, recents))
   smoothed = smooth(fixable, tuning.smoothing, task.wraps)
   List.filled_by(length, at => {
     if can_move[at] and smoothed[at] is some(error) {
@@ -42,10 +58,10 @@ fn shift_back(errors: [F64?], delay: Size, wraps: Bool) -> List<F64?> {
   })
 }
 
-// Whether a command is at a limit, and its own error asks it to go further.
-fn is_pinned(task: Task, command: F64, gain: F64, error: F64?) -> Bool {
-  known = error else return false
-  step = gain * known
+// Whether a command is at a limit, and the latest error of its own sample asks it to go further.
+fn is_held(task: Task, command: F64, gain: F64, latest: Recent) -> Bool {
+  :measured(error) = latest else return false
+  step = gain * error
   (command == task.high and step > 0.0) or (command == task.low and step < 0.0)
 }
 
@@ -73,10 +89,11 @@ pub spec fn is_correction(
   tuning: Tuning,
   commands: [F64],
   errors: [F64?],
+  recents: [Recent],
 ) -> Bool {
-  fixable = fixable_errors(task, tuning, commands, errors)
+  fixable = fixable_errors(task, tuning, commands, errors, recents)
   next.size == commands.size and tuning.smoothing >= 0 and every at, command in commands {
-    if is_movable(task, tuning, commands, errors, at)
+    if is_movable(task, tuning, commands, errors, recents, at)
         and smoothed_at(fixable, at, tuning.smoothing, task.wraps) is some(error) {
       next[at] == limited(task, command + capped(tuning.gain * error, tuning.max_move))
     } else {
@@ -86,11 +103,17 @@ pub spec fn is_correction(
 }
 
 // The error that each command caused, or none if that's missing or the command can't move.
-spec fn fixable_errors(task: Task, tuning: Tuning, commands: [F64], errors: [F64?]) -> [F64?] {
+spec fn fixable_errors(
+  task: Task,
+  tuning: Tuning,
+  commands: [F64],
+  errors: [F64?],
+  recents: [Recent],
+) -> [F64?] {
   claim result.size == commands.size
 
   range_list(0, commands.size).map(at => {
-    if is_movable(task, tuning, commands, errors, at) {
+    if is_movable(task, tuning, commands, errors, recents, at) {
       sample_at(errors, at + tuning.delay, task.wraps)
     } else {
       none
@@ -98,10 +121,22 @@ spec fn fixable_errors(task: Task, tuning: Tuning, commands: [F64], errors: [F64
   })
 }
 
-spec fn is_movable(task: Task, tuning: Tuning, commands: [F64], errors: [F64?], at: Int) -> Bool {
+spec fn is_movable(
+  task: Task,
+  tuning: Tuning,
+  commands: [F64],
+  errors: [F64?],
+  recents: [Recent],
+  at: Int,
+) -> Bool {
   command = commands.get(at) else return false
   if task.is_locked(at) or (not task.wraps and at + tuning.delay >= commands.size) { return false }
-  error = sample_at(errors, at + tuning.delay, task.wraps) else return true
+  error = sample_at(errors, at + tuning.delay, task.wraps)
+    else match recents.get((at + tuning.delay) % commands.size) {
+      some(:measured(earlier)) => earlier
+      else => return true
+    }
+
   not (command >= task.high and tuning.gain * error > 0.0)
     and not (command <= task.low and tuning.gain * error < 0.0)
 }
@@ -123,9 +158,10 @@ pub proof fn only_measurements_move_a_command(
   tuning: Tuning,
   commands: [F64],
   errors: [F64?],
+  recents: [Recent],
   at: Int,
 ) {
-  require is_correction(next, task, tuning, commands, errors), errors.size == commands.size
+  require is_correction(next, task, tuning, commands, errors, recents), errors.size == commands.size
   require 0 <= at < commands.size, 0 <= tuning.delay < commands.size, tuning.smoothing <= 30_000_000
   require every near in at - tuning.smoothing..=at + tuning.smoothing {
     sample_at(errors, near + tuning.delay, task.wraps) is none
@@ -133,7 +169,7 @@ pub proof fn only_measurements_move_a_command(
 
   claim identical(next[at], commands[at])
 
-  fixable = fixable_errors(task, tuning, commands, errors)
+  fixable = fixable_errors(task, tuning, commands, errors, recents)
   gaps_have_no_weight(fixable, at, tuning.smoothing, task.wraps)
   prove every near in at - tuning.smoothing..=at + tuning.smoothing {
     sample_at(fixable, near, task.wraps) is none
@@ -156,14 +192,15 @@ pub proof fn a_correction_stays_within_reach(
   tuning: Tuning,
   commands: [F64],
   errors: [F64?],
+  recents: [Recent],
 ) {
   require task.is_valid(), tuning.is_valid(task.target.size), task.allows(commands)
-  require task.allows(next), is_correction(next, task, tuning, commands, errors)
+  require task.allows(next), is_correction(next, task, tuning, commands, errors, recents)
 
   claim if tuning.max_move is some(furthest) { is_within_reach(next, commands, furthest) }
 
   furthest = tuning.max_move else return
-  fixable = fixable_errors(task, tuning, commands, errors)
+  fixable = fixable_errors(task, tuning, commands, errors, recents)
   prove every at, command in commands { command - furthest <= next[at] <= command + furthest } by {
     a_step_stays_within_reach(command, 0.0, furthest)
     if smoothed_at(fixable, at, tuning.smoothing, task.wraps) is some(error) {

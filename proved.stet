@@ -144,6 +144,7 @@ pub fn no_reading_throws_a_command(edit learner: Learner, run: Run) -> Outcome {
       learner.tuning,
       start.commands,
       start.errors_for(trace),
+      start.recents(),
     )
   }
 

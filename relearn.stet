@@ -14,6 +14,7 @@ import ./errors {
   is_valid_trace, with_gaps_before, with_gaps_filled,
 }
 import ./findings { finding_of }
+import ./recent { Recent, recent_in, recent_of }
 import ./scoring { Verdict, is_nowhere_further, judge, root_mean_square, typical_size, verdict_on }
 import ./task { is_usable }
 import ./tuning { is_no_stronger }
@@ -177,7 +178,8 @@ pub fn Learner.record(edit self, run: Run) -> Outcome fails TraceError {
   }
 
   claim if succeeds and run is :completed(trace) and result is not :worse | :retreated {
-    is_correction(@commands, @task, @tuning, old @commands, (old self).errors_for(trace))
+    spec run_errors = (old self).errors_for(trace)
+    is_correction(@commands, @task, @tuning, old @commands, run_errors, (old self).recents())
   }
 
   // Every completed run is kept for the report with its gaps, and only the oldest are forgotten.
@@ -215,6 +217,7 @@ pub fn Learner.record(edit self, run: Run) -> Outcome fails TraceError {
 fn Learner.record_errors(edit self, run_errors: [F64?]) -> Outcome {
   proved require are_valid_errors(run_errors, @task.target.size)
 
+  recents = recent_of(@history, run_errors.size)
   @last_error = root_mean_square(run_errors)
   @history.push(run_errors)
   @history.remove_range(0, max(0, @history.size - @tuning.report_runs))
@@ -223,7 +226,7 @@ fn Learner.record_errors(edit self, run_errors: [F64?]) -> Outcome {
   if (@needs_baseline and verdict != :worse)
       or (@commands == @best_commands and verdict is :better | :similar) {
     @score_best(run_errors)
-    @learn_from(run_errors)
+    @learn_from(run_errors, recents)
     return :baseline
   }
 
@@ -233,18 +236,18 @@ fn Learner.record_errors(edit self, run_errors: [F64?]) -> Outcome {
       if @working_gain is none { @working_gain = @tuning.gain }
       @best_commands = @commands
       @score_best(run_errors)
-      @learn_from(run_errors)
+      @learn_from(run_errors, recents)
       :improved
     }
     :similar => {
       @end_row()
-      @learn_from(run_errors)
+      @learn_from(run_errors, recents)
       :steady
     }
     :partial => {
       // A row goes on, since this run may have missed the place that made the last one worse.
       if @worse_runs > 0 { @row_errors = @with_row_errors(run_errors) }
-      @learn_from(run_errors)
+      @learn_from(run_errors, recents)
       :partial
     }
     :worse if @worse_runs < @tuning.patience - 1 => {
@@ -258,7 +261,7 @@ fn Learner.record_errors(edit self, run_errors: [F64?]) -> Outcome {
       // too little gain to learn the change.
       if @working_gain is some(gain) { @tuning.gain = gain }
       @score_best(run_errors)
-      @learn_from(run_errors)
+      @learn_from(run_errors, recents)
       :baseline
     }
     :worse => {
@@ -281,6 +284,8 @@ internal spec fn Learner.accepts(self, trace: [F64?]) -> Bool {
 internal spec fn Learner.errors_for(self, trace: [F64?]) -> [F64?] {
   errors_in(@task.target, @counted_samples(trace))
 }
+
+internal spec fn Learner.recents(self) -> [Recent] { recent_in(@history, @task.target.size) }
 
 // A gap doesn't show that an error has gone. So to end a row of worse runs, a run also has to pass
 // with the row's errors in its gaps. Those never make it worse, since the disturbance may be over.
@@ -372,15 +377,16 @@ fn Learner.end_row(edit self) {
   @row_errors = none
 }
 
-fn Learner.learn_from(edit self, run_errors: [F64?]) {
+fn Learner.learn_from(edit self, run_errors: [F64?], recents: [Recent]) {
   proved require are_valid_errors(run_errors, @task.target.size) and not @needs_baseline
+  proved require recents.size == @task.target.size
 
   // Commands that may still be worse mustn't set the errors that they're judged by.
   if @worse_runs == 0 {
     @errors_to_beat = with_gaps_filled(@errors_to_beat, run_errors)
   }
 
-  @commands = corrected(@task, @tuning, @commands, run_errors)
+  @commands = corrected(@task, @tuning, @commands, run_errors, recents)
 }
 
 // Restores the best commands and halves the gain. record does this when runs get worse. Call it
@@ -428,21 +434,21 @@ pub fn Learner.report(self) -> List<Finding> {
   claim result.size == @task.target.size
 
   // A finding comes from the runs that measured its sample, and a gap adds nothing to those.
-  claim every at, finding in result { identical(finding, finding_of(@recent_errors(at))) }
+  claim every at, finding in result { identical(finding, finding_of(@reported_errors(at))) }
   claim every at, finding in result {
-    (finding is :unknown) == (@recent_runs().count(past => past[at] is not none) < 5)
+    (finding is :unknown) == (@reported_runs().count(past => past[at] is not none) < 5)
   }
 
   runs = @history.last_items(@tuning.report_runs)
   List.filled_by(@task.target.size, at => finding_of(runs.filter_map(past => past[at])))
 }
 
-spec fn Learner.recent_runs(self) -> [List<F64?>] {
+spec fn Learner.reported_runs(self) -> [List<F64?>] {
   @history[max(0, @history.size - @tuning.report_runs)..]
 }
 
-spec fn Learner.recent_errors(self, at: Int) -> [F64] {
-  @recent_runs().filter_map(past => past[at])
+spec fn Learner.reported_errors(self, at: Int) -> [F64] {
+  @reported_runs().filter_map(past => past[at])
 }
 
 // These are for proved.stet, which can't name a private field.
@@ -450,10 +456,8 @@ internal spec fn Learner.awaits_baseline(self) -> Bool { @needs_baseline }
 
 internal spec fn Learner.counts_every_sample(self) -> Bool { not @follows_abort }
 
-// The error that a completed run measured. The latest run has an age of 1.
 internal spec fn Learner.past_error(self, age: Int, at: Int) -> F64? {
-  run = try @history.get(@history.size - age)
-  try run.get(at)
+  recent.past_error(@history, age, at)
 }
 
 // Whether a sample is missing from a trace, and from so many completed runs before it.

@@ -29,6 +29,14 @@ test "a gap with no recent error follows its neighbors away from a limit" {
   expect learner.commands == [1.0; 4]
 }
 
+test "a recent error pushes by the gain that this correction uses" {
+  var learner = Learner(Task { ..tens, high: 0.0 }, smoothed)
+  _ = run_of(edit learner, [8.0, 8.0, 8.0, 8.0])
+  learner.retune(Tuning { ..smoothed, gain: -0.5 })
+  _ = run_of(edit learner, [8.0, none, 8.0, 8.0])
+  expect learner.commands == [-1.0; 4]
+}
+
 test "a year of random gaps doesn't disturb the commands beside a stretch that's out of reach" {
   target = List.filled_by(24, at => if 17 <= at <= 19 { 200.0 } else { 40.0 })
   first_commands = target.map(value => min(value, 100.0))

@@ -17,6 +17,7 @@ data Model {
   worse_runs: Int = 0,
   row: List<Map<Int, F64>> = [],
   runs: List<Map<Int, F64>> = [],
+  last_four: List<Map<Int, F64>> = [],
 }
 
 fn Model.length(self) -> Int { @task.target.size }
@@ -65,7 +66,18 @@ fn Model.record(edit self, measured: [F64?]) -> Outcome {
   }
 
   if @worse_runs == 0 { @row.clear() } else { @row.push(errors) }
+  @last_four.push(errors)
+  if @last_four.size > 4 { @last_four.remove(0) }
   outcome
+}
+
+fn latest_of(runs: [Map<Int, F64>]) -> Map<Int, F64> {
+  var latest = Map<Int, F64>()
+  for run in runs {
+    for at, error in run { latest[at] = error }
+  }
+
+  latest
 }
 
 fn Model.retreat(edit self) {
@@ -120,11 +132,7 @@ fn Model.outcome(self, errors: Map<Int, F64>) -> Outcome {
   count = errors.count((at, _) => @best_errors.has(at))
   if F64(count) / F64(@best_errors.size) < @tuning.min_coverage { return :partial }
 
-  var latest = Map<Int, F64>()
-  for run in @row + [errors] {
-    for at, error in run { latest[at] = error }
-  }
-
+  latest = latest_of(@row + [errors])
   if @is_worse(latest) { return :partial }
   if @commands == @best { return :baseline }
   if @is_better(errors) and @is_better(latest) { :improved } else { :steady }
@@ -153,7 +161,7 @@ fn Model.sample_of(self, at: Int, errors: Map<Int, F64>) -> Int? {
   if @task.locked.any(stretch => stretch.start <= at < stretch.end) { return none }
   if at + @tuning.delay >= @length() and not @task.wraps { return none }
   sample = (at + @tuning.delay) % @length()
-  if errors.get(sample) is some(error) {
+  if latest_of(@last_four + [errors]).get(sample) is some(error) {
     if @commands[at] >= @task.high and error * @tuning.gain > 0.0 { return none }
     if @commands[at] <= @task.low and error * @tuning.gain < 0.0 { return none }
   }
