@@ -54,3 +54,29 @@ test "a year of random gaps doesn't disturb the commands beside a stretch that's
     }
   }
 }
+
+test "a command follows its neighbors through four gaps in a row, and then waits for a reading" {
+  var learner = Learner(tens, Tuning { ..smoothed, report_runs: each(5, 8) })
+  for (guessed, others) in [(1, 1), (2, 2), (3, 3), (4, 4), (4, 5), (4, 6)] {
+    _ = run_of(edit learner, [8.0, none, 8.0, 8.0])
+    expect learner.commands == [others, guessed, others, others].map(command => F64(command))
+  }
+
+  _ = run_of(edit learner, [8.0, 8.0, 8.0, 8.0])
+  expect learner.commands == [7.0, 5.0, 7.0, 7.0]
+  _ = run_of(edit learner, [8.0, none, 8.0, 8.0])
+  expect learner.commands == [8.0, 6.0, 8.0, 8.0]
+}
+
+test "commands that are never measured don't drift beside a step in the target" {
+  target = List.filled(20, 0.0) + List.filled(20, 10.0)
+  task = Task { ..tens, target, first_commands: List.filled(40, 0.0) }
+  var learner = Learner(task, Tuning { ..usual, smoothing: 3 }), guessed = List<F64>()
+  for run in 1..=2000 {
+    var measured = learner.commands.map(command => some(command))
+    measured[25..31].fill(none)
+    _ = run_of(edit learner, measured)
+    if run <= 4 { guessed = learner.commands[25..31] }
+    expect learner.commands[25..31] == guessed and learner.commands.all(command => command <= 11.0)
+  }
+}
