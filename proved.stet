@@ -178,6 +178,20 @@ pub fn a_gap_never_frees_a_command_from_its_limit(
   learner.record(:completed(trace))
 }
 
+// If a command's own sample is missing in five completed runs in a row, only a retreat can move it.
+pub fn a_dead_sensor_stops_its_command(edit learner: Learner, trace: [F64?], at: Int) -> Outcome {
+  spec start = old learner
+  spec sample = (at + start.tuning.delay) % start.commands.size
+
+  proved require 0 <= at < learner.commands.size
+
+  claim if succeeds and result != :retreated and start.has_missed(trace, sample, 4) {
+    identical(learner.commands[at], start.commands[at])
+  }
+
+  learner.record(:completed(trace))
+}
+
 // What a caller can do between two completed runs.
 pub type Call = abort | retreat | retune(Tuning)
 
