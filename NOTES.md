@@ -18,11 +18,11 @@
 12. Every release reads the saves of all earlier ones.
 13. With `max_move` set, learning never moves a command further than that from one run to the next, however wild the readings are, apart from the rounding of the new command.
 14. Without `max_move`, the commands, outcomes and reports are as they were before that setting was added, bit for bit, except where README.md's rules under "Missing samples" change them.
-15. A command doesn't move by learning while its sample is missing, if its recent error holds it at a limit.
+15. A command doesn't move by learning while its sample is missing, if its recent error holds it at a limit or the sample has been missing for five completed runs.
 
 ## Other rules
 - Smoothing uses triangular weights, such as 1 2 3 2 1, shared among the samples that were measured.
-- A command whose sample is missing is corrected from its neighbors within the smoothing, and stays as it is if they're missing too. If the sample is never measured, nothing checks that guess, and near a step in the target it can end up wrong by the size of the step.
+- Every completed run counts among the four that give recent errors, even one that was worse or came before a retreat. An aborted run doesn't.
 - A command that's locked, or is at a limit that its own error pushes against, stays as it is, and its error isn't spread to its neighbors.
 - A move is cut to `max_move` before it's added to the command. So if `max_move` is under half the gap to the next F64, that command never moves.
 - Unless the task wraps, the last `delay` commands never change, and the first `delay` errors correct nothing.

@@ -50,7 +50,7 @@ This prints `0.0 2.5 5.0 5.0 2.5 0.0`, and then `repeating`, since the small err
 
 An error is the target minus the measurement. A `Stretch` leaves out its `end`. Set the task's `wraps` if each run leads straight into the next, as days do. Every number has to be within ±1e100, so that its square fits in an F64.
 
-If the task wraps, a run's first `delay` samples come from the run before, but unless that was aborted, the learner credits them to the current commands. So the last commands are corrected a run late, and may be worse in a new best than in the old one. To avoid that, run each sequence twice and record only the second run. If a sample can never be measured, lock its command, which otherwise follows its neighbors' errors unchecked.
+If the task wraps, a run's first `delay` samples come from the run before, but unless that was aborted, the learner credits them to the current commands. So the last commands are corrected a run late, and may be worse in a new best than in the old one. To avoid that, run each sequence twice and record only the second run.
 
 | Outcome | The run | The next commands |
 |-|-|-|
@@ -69,7 +69,9 @@ When the machine has changed, the gain goes back to the one furthest from zero t
 ## Missing samples
 A sample's *recent error* is the latest one measured there in the four completed runs before the one that you're recording.
 
-A command whose own sample (after the delay) is missing follows its neighbors within the smoothing. But it stays as it is if it's at a limit that its recent error pushes against, by the gain that this correction uses.
+A command whose own sample (after the delay) is missing follows its neighbors within the smoothing. But it stays as it is if:
+- it's at a limit that its recent error pushes against, by the gain that this correction uses, or
+- the sample was also missing in each of the four completed runs before. It moves again once the sample is measured.
 
 ## Saving and resuming
 This program resumes, records one run and saves.

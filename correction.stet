@@ -58,9 +58,10 @@ fn shift_back(errors: [F64?], delay: Size, wraps: Bool) -> List<F64?> {
   })
 }
 
-// Whether a command is at a limit, and the latest error of its own sample asks it to go further.
+// Whether a command is at a limit that the latest error of its own sample pushes against, or has
+// gone so long without a reading that nothing would stop it from drifting.
 fn is_held(task: Task, command: F64, gain: F64, latest: Recent) -> Bool {
-  :measured(error) = latest else return false
+  :measured(error) = latest else return latest is :lost
   step = gain * error
   (command == task.high and step > 0.0) or (command == task.low and step < 0.0)
 }
@@ -134,6 +135,7 @@ spec fn is_movable(
   error = sample_at(errors, at + tuning.delay, task.wraps)
     else match recents.get((at + tuning.delay) % commands.size) {
       some(:measured(earlier)) => earlier
+      some(:lost) => return false
       else => return true
     }
 

@@ -5,7 +5,10 @@ pub const recent_run_count = 4
 pub type Recent =
   // The latest error that those runs measured there.
   | measured(F64)
+  // They all missed it, but there have been fewer than four.
   | unknown
+  // All four missed it.
+  | lost
 
 // The history holds each completed run's errors, oldest first.
 pub fn recent_of(history: [List<F64?>], length: Size) -> List<Recent> {
@@ -19,7 +22,7 @@ fn recent_at(history: [List<F64?>], at: Size) -> Recent {
     if history.get(history.size - age)?.get(at) is some(some(error)) { return :measured(error) }
   }
 
-  :unknown
+  if history.size < recent_run_count { :unknown } else { :lost }
 }
 
 pub spec fn recent_in(history: [List<F64?>], length: Int) -> [Recent] {
@@ -28,7 +31,8 @@ pub spec fn recent_in(history: [List<F64?>], length: Int) -> [Recent] {
       else past_error(history, 2, at)
       else past_error(history, 3, at)
       else past_error(history, 4, at)
-    if latest is some(error) { Recent.measured(error) } else { Recent.unknown }
+    if latest is some(error) { return Recent.measured(error) }
+    if history.size >= 4 { Recent.lost } else { Recent.unknown }
   })
 }
 

@@ -161,6 +161,7 @@ fn Model.sample_of(self, at: Int, errors: Map<Int, F64>) -> Int? {
   if @task.locked.any(stretch => stretch.start <= at < stretch.end) { return none }
   if at + @tuning.delay >= @length() and not @task.wraps { return none }
   sample = (at + @tuning.delay) % @length()
+  if (@last_four + [errors]).count(run => not run.has(sample)) == 5 { return none }
   if latest_of(@last_four + [errors]).get(sample) is some(error) {
     if @commands[at] >= @task.high and error * @tuning.gain > 0.0 { return none }
     if @commands[at] <= @task.low and error * @tuning.gain < 0.0 { return none }
