@@ -80,3 +80,90 @@ test "commands that are never measured don't drift beside a step in the target" 
     expect learner.commands[25..31] == guessed and learner.commands.all(command => command <= 11.0)
   }
 }
+
+const good: List<F64?> = [9.0, 9.0, 9.0, 9.0]
+const bad: List<F64?> = [9.0, 9.0, 5.0, 9.0]
+const hiding: List<F64?> = [9.0, 9.0, none, 9.0]
+
+fn retreated_from_bad_runs() -> Learner {
+  var learner = Learner(tens, usual)
+  _ = run_of(edit learner, [2.0, 2.0, 2.0, 2.0])
+  expect [good, bad, bad].map(trace => run_of(edit learner, trace))
+    == [:improved, :worse, :retreated]
+  expect learner.commands == [4.0; 4] and learner.tuning.gain == 0.25
+  learner
+}
+
+test "after a retreat, a run that misses the place that went wrong settles nothing" {
+  var learner = retreated_from_bad_runs()
+  expect [hiding, bad, hiding].map(trace => run_of(edit learner, trace))
+    == [:partial, :worse, :partial]
+  expect learner.commands == [4.0; 4] and learner.worse_runs == 1
+  expect learner.last_error == 1.0 and learner.report()[0] == :repeating(1.0)
+  expect run_of(edit learner, bad) == :baseline
+  expect learner.tuning.gain == 0.5 and learner.commands == [4.5, 4.5, 6.5, 4.5]
+}
+
+test "the fifth such run in a row is the baseline" {
+  var learner = retreated_from_bad_runs()
+  has_aborts = each(false, true)
+  for _ in 0..4 {
+    expect run_of(edit learner, hiding) == :partial and learner.commands == [4.0; 4]
+    if has_aborts { _ = learner.record(:aborted) }
+  }
+
+  expect run_of(edit learner, hiding) == :baseline
+  expect learner.commands == [4.25, 4.25, 4.0, 4.25]
+}
+
+test "so is a run that shows that the error has gone, even if it has a gap elsewhere" {
+  var learner = retreated_from_bad_runs()
+  expect [hiding, good].map(trace => run_of(edit learner, trace)) == [:partial, :baseline]
+  expect learner.commands == [4.25; 4]
+
+  learner = retreated_from_bad_runs()
+  expect run_of(edit learner, [none, 9.0, 9.0, 9.0]) == :baseline
+  expect learner.commands == [4.0, 4.25, 4.25, 4.25]
+}
+
+test "a retreat that the caller makes waits too, by the current tuning" {
+  var learner = Learner(tens, usual)
+  expect [good, bad].map(trace => run_of(edit learner, trace)) == [:baseline, :worse]
+  learner.retreat()
+  expect run_of(edit learner, hiding) == :partial
+  learner.retune(Tuning { ..learner.tuning, error_floor: 3.0 })
+  expect run_of(edit learner, hiding) == :baseline
+}
+
+test "recent errors hold nothing up unless one of the recent runs was worse" {
+  var learner = Learner(tens, usual)
+  _ = run_of(edit learner, good)
+  expect run_of(edit learner, [10.0, 10.0, 8.0, 10.0]) == :steady
+  learner.retreat()
+  expect run_of(edit learner, [8.0, 10.0, none, 10.0]) == :baseline
+}
+
+// From run 21 on, one of six samples measures 5 less than its command. is_seen says in which runs
+// that sample is measured, and repeats.
+fn expect_to_learn_change(sample: Int, is_seen: [Bool], tuning: Tuning) {
+  task = Task { ..tens, target: [10.0; 6], first_commands: [0.0; 6] }
+  var learner = Learner(task, tuning), retreats = 0
+  for run in 1..=200 {
+    var shown = List.filled(tuning.delay, 10.0) + learner.commands[..6 - tuning.delay]
+    if run >= 21 { shown[sample] -= 5.0 }
+
+    var measured = shown.map(value => some(value))
+    if not is_seen[run % is_seen.size] { measured[sample] = none }
+    if run_of(edit learner, measured) == :retreated { retreats += 1 }
+  }
+
+  expect learner.commands[sample - tuning.delay].is_near(15.0, 0.01)
+  expect retreats <= 1
+}
+
+test "a change is learned where a sample is missing, or measured, in one run of every few" {
+  period = each(2..=5)
+  is_mostly_seen = each(true, false)
+  is_seen = List.filled_by(period, run => (run > 0) == is_mostly_seen)
+  expect_to_learn_change(2, is_seen, Tuning { ..usual, patience: each(1..=3) })
+}
