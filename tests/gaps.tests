@@ -167,3 +167,18 @@ test "a change is learned where a sample is missing, or measured, in one run of 
   is_seen = List.filled_by(period, run => (run > 0) == is_mostly_seen)
   expect_to_learn_change(2, is_seen, Tuning { ..usual, patience: each(1..=3) })
 }
+
+type Sample = Int where 2 <= it < 6
+type Delay = Int where 0 <= it <= 2
+type Patience = Int where 1 <= it <= 3
+type GapLength = Int where 0 <= it <= 4
+
+test "no pattern of gaps hides a change, if its sample is measured within every five runs" (
+  gaps: [GapLength; 3],
+  sample: Sample,
+  delay: Delay,
+  patience: Patience,
+) {
+  is_seen = gaps.flat_map(length => List.filled(length, false) + [true])
+  expect_to_learn_change(sample, is_seen, Tuning { ..usual, delay, patience })
+}
