@@ -19,6 +19,7 @@
 13. With `max_move` set, learning never moves a command further than that from one run to the next, however wild the readings are, apart from the rounding of the new command.
 14. Without `max_move`, the commands, outcomes and reports are as they were before that setting was added, bit for bit, except where README.md's rules under "Missing samples" change them.
 15. A command doesn't move by learning while its sample is missing, if its recent error holds it at a limit or the sample has been missing for five completed runs.
+16. After a retreat, gaps alone hold up learning for at most four completed runs in a row.
 
 ## Other rules
 - Smoothing uses triangular weights, such as 1 2 3 2 1, shared among the samples that were measured.
@@ -34,7 +35,7 @@
 - A run that has no sample in common with the best run can't displace it.
 - A `:partial` or aborted run doesn't break a row of worse runs.
 - During a row of worse runs, a run is judged again with its gaps filled by the row's latest errors. If that's worse, the run is `:partial`, and unless that's better, it isn't `:improved`. So if the place that went wrong is never measured again, learning goes on, but the best stays as it is until a retreat. No error from a row becomes a stand-in.
-- A row just after a retreat is different: the first completed run that isn't worse ends it as the `:baseline`, whatever its gaps.
+- A row just after a retreat is different: the first completed run that isn't worse ends it as the `:baseline`, unless recent errors make it `:partial`.
 - Retuning doesn't break a row of worse runs. If it lowers `patience` to their number or below, the next worse run uses it up.
 - Retuning with the current gain doesn't count as setting it, so a larger one that worked can still come back. 0 and -0 are the same gain.
 - Nothing is learned from a worse run, but the report includes it. A retreat doesn't clear the report.

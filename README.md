@@ -57,12 +57,12 @@ If the task wraps, a run's first `delay` samples come from the run before, but u
 | `:baseline` | set the error to beat, since it was the first, settled a retreat (see below), or was another of the best commands that wasn't partial or worse | are corrected |
 | `:improved` | beat the best, and is now the best | are corrected |
 | `:steady` | was no better, but within the tolerance | are corrected |
-| `:partial` | wasn't worse, but had too many gaps to become the best, or missed the place where a worse run went wrong | are corrected |
+| `:partial` | wasn't worse, but had too many gaps to become the best, or missed the place where a worse run went wrong | are corrected, but stay just after a retreat |
 | `:worse` | was worse than the best | stay, in case it was a passing disturbance |
 | `:retreated` | was worse once too often | are the best ones, and the gain is halved |
 | `:ignored` | was aborted | stay |
 
-After a retreat, the first completed run that isn't worse is the `:baseline`, whatever its gaps. Worse runs get the usual patience. The one that uses it up shows that the machine has changed, and is the `:baseline`, never another retreat.
+After a retreat, the first completed run that isn't worse is the `:baseline`, unless its gaps may hide what went wrong (see "Missing samples"). Worse runs get the usual patience. The one that uses it up shows that the machine has changed, and is the `:baseline`, never another retreat.
 
 When the machine has changed, the gain goes back to the one furthest from zero that has worked, and that run's correction uses it. A gain has worked if it was the current one when a run was `:improved`. If none has, the gain stays. Apart from that, it only rises by itself when an edited task starts afresh, so a drift that's too slow to make runs worse doesn't bring it back. An `error_floor` keeps noise from wearing it down.
 
@@ -72,6 +72,12 @@ A sample's *recent error* is the latest one measured there in the four completed
 A command whose own sample (after the delay) is missing follows its neighbors within the smoothing. But it stays as it is if:
 - it's at a limit that its recent error pushes against, by the gain that this correction uses, or
 - the sample was also missing in each of the four completed runs before. It moves again once the sample is measured.
+
+After a retreat, including one that you call, a run that isn't worse is `:partial` if both of these are worse than the best, by the current score and tuning:
+- that run, with its gaps filled by recent errors
+- at least one of the four completed runs before it
+
+Such a run counts in the report and `last_error`. It changes neither the commands, the best, its score, the gain nor `worse_runs`, and the next run is still just after the retreat.
 
 ## Saving and resuming
 This program resumes, records one run and saves.

@@ -72,7 +72,7 @@ pub fn further_runs_never_displace_the_best(
 
 // Takes a run that starts a row of worse ones. If later runs differ from it only by having more
 // gaps, then however many there are, the row goes on until a retreat, and the best is kept. A row
-// just after a retreat is left out, since any run that isn't worse ends that one.
+// just after a retreat is left out, since gaps can only hold that one up for four runs.
 pub fn gaps_never_clear_a_worse_run(start: Learner, bad: [F64?], later: [List<F64?>]) -> Bool {
   spec target = start.task.target
 
@@ -127,6 +127,25 @@ pub fn a_disturbance_never_undoes_a_retreat(edit learner: Learner, later: [List<
   }
 }
 
+// After a retreat, five completed runs in a row are never all partial, whatever their gaps.
+pub fn gaps_hold_up_at_most_four_runs(start: Learner, later: [List<F64?>]) -> Bool {
+  proved require start.awaits_baseline() and later.size == 5
+  proved require every trace in later { start.accepts(trace) }
+
+  claim succeeds and result
+
+  var learner = start
+  for at, trace in later {
+    invariant at < 5 and learner.awaits_baseline() and learner.has_held_since(start)
+    invariant not learner.had_worse_run_within(at)
+    invariant learner.counts_every_sample() == (at > 0 or start.counts_every_sample())
+
+    if learner.record(:completed(trace)) != :partial { return true }
+  }
+
+  false
+}
+
 // Takes a learner in any state, and any run, however wild. Unless that causes a retreat, no command
 // moves further than max_move.
 pub fn no_reading_throws_a_command(edit learner: Learner, run: Run) -> Outcome {
@@ -137,7 +156,9 @@ pub fn no_reading_throws_a_command(edit learner: Learner, run: Run) -> Outcome {
   }
 
   outcome = learner.record(run)
-  proof if run is :completed(trace) and outcome is not :worse | :retreated {
+  proof if run is :completed(trace)
+      and not start.has_to_repeat(trace)
+      and outcome is not :worse | :retreated {
     a_correction_stays_within_reach(
       learner.commands,
       learner.task,

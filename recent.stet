@@ -25,6 +25,28 @@ fn recent_at(history: [List<F64?>], at: Size) -> Recent {
   if history.size < recent_run_count { :unknown } else { :lost }
 }
 
+pub fn with_recent_errors(errors: [F64?], recents: [Recent]) -> List<F64?> {
+  proved require errors.size == recents.size
+
+  claim identical(result, filled_from_recent(errors, recents))
+
+  List.filled_by(errors.size, at => errors[at] else recents[at].error())
+}
+
+fn Recent.error(self) -> F64? {
+  if self is :measured(error) { error } else { none }
+}
+
+pub spec fn filled_from_recent(errors: [F64?], recents: [Recent]) -> [F64?] {
+  range_list(0, errors.size).map(at => {
+    if errors[at] is none and recents.get(at) is some(:measured(error)) {
+      some(error)
+    } else {
+      errors[at]
+    }
+  })
+}
+
 pub spec fn recent_in(history: [List<F64?>], length: Int) -> [Recent] {
   range_list(0, length).map(at => {
     latest = past_error(history, 1, at)

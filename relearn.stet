@@ -14,7 +14,9 @@ import ./errors {
   is_valid_trace, with_gaps_before, with_gaps_filled,
 }
 import ./findings { finding_of }
-import ./recent { Recent, recent_in, recent_of }
+import ./recent {
+  Recent, filled_from_recent, recent_in, recent_of, recent_run_count, with_recent_errors,
+}
 import ./scoring { Verdict, is_nowhere_further, judge, root_mean_square, typical_size, verdict_on }
 import ./task { is_usable }
 import ./tuning { is_no_stronger }
@@ -172,12 +174,25 @@ pub fn Learner.record(edit self, run: Run) -> Outcome fails TraceError {
       and @worse_runs < @tuning.patience
   }
 
-  claim if succeeds and run is :completed(trace) {
+  // A run that has to be repeated only counts in the report and last_error.
+  claim if succeeds and run is :completed(trace) and (old self).has_to_repeat(trace) {
+    result == :partial and identical(self, Learner {
+      ..old self,
+      follows_abort: false,
+      last_error: @last_error,
+      history: @history,
+    })
+  }
+
+  claim if succeeds and run is :completed(trace) and not (old self).has_to_repeat(trace) {
     result == (old self).outcome_of((old self).errors_for(trace))
       and @has_scored(old self, (old self).errors_for(trace), result)
   }
 
-  claim if succeeds and run is :completed(trace) and result is not :worse | :retreated {
+  claim if succeeds
+      and run is :completed(trace)
+      and not (old self).has_to_repeat(trace)
+      and result is not :worse | :retreated {
     spec run_errors = (old self).errors_for(trace)
     is_correction(@commands, @task, @tuning, old @commands, run_errors, (old self).recents())
   }
@@ -218,9 +233,11 @@ fn Learner.record_errors(edit self, run_errors: [F64?]) -> Outcome {
   proved require are_valid_errors(run_errors, @task.target.size)
 
   recents = recent_of(@history, run_errors.size)
+  is_inconclusive = @hides_worse_run(run_errors, recents)
   @last_error = root_mean_square(run_errors)
   @history.push(run_errors)
   @history.remove_range(0, max(0, @history.size - @tuning.report_runs))
+  if is_inconclusive { return :partial }
 
   verdict = @judge_run(run_errors)
   if (@needs_baseline and verdict != :worse)
@@ -286,6 +303,43 @@ internal spec fn Learner.errors_for(self, trace: [F64?]) -> [F64?] {
 }
 
 internal spec fn Learner.recents(self) -> [Recent] { recent_in(@history, @task.target.size) }
+
+// Whether a run after a retreat only passes by missing the place where a recent one went wrong. As
+// the baseline, it would keep the old score there, and the next reading would cause another
+// retreat.
+fn Learner.hides_worse_run(self, run_errors: [F64?], recents: [Recent]) -> Bool {
+  proved require run_errors.size == @task.target.size and identical(recents, @recents())
+
+  claim result == @is_held_up_by_gaps(run_errors)
+
+  @needs_baseline
+    and not @is_worse(run_errors)
+    and @is_worse(with_recent_errors(run_errors, recents))
+    and @history.last_items(recent_run_count).any(past => @is_worse(past))
+}
+
+fn Learner.is_worse(self, run_errors: [F64?]) -> Bool {
+  proved require run_errors.size == @task.target.size
+
+  claim result == @finds_worse(run_errors)
+
+  judge(run_errors, @best_errors, @errors_to_beat, @tuning) == :worse
+}
+
+spec fn Learner.is_held_up_by_gaps(self, run_errors: [F64?]) -> Bool {
+  @needs_baseline
+    and not @finds_worse(run_errors)
+    and @finds_worse(filled_from_recent(run_errors, @recents()))
+    and @had_worse_run_within(4)
+}
+
+internal spec fn Learner.had_worse_run_within(self, run_count: Int) -> Bool {
+  any at, past in @history { at >= @history.size - run_count and @finds_worse(past) }
+}
+
+internal spec fn Learner.has_to_repeat(self, trace: [F64?]) -> Bool {
+  @is_held_up_by_gaps(@errors_for(trace))
+}
 
 // A gap doesn't show that an error has gone. So to end a row of worse runs, a run also has to pass
 // with the row's errors in its gaps. Those never make it worse, since the disturbance may be over.
@@ -360,7 +414,6 @@ spec fn Learner.has_scored(self, before: Learner, run_errors: [F64?], outcome: O
     and @needs_baseline == (outcome == :retreated or (outcome == :worse and before.needs_baseline))
     and @worse_runs == worse_runs
     and (if @row_errors is some(latest) { identical(latest, before.latest_errors(run_errors)) })
-    and identical(@last_error, some(typical_size(run_errors.filter_map(error => error))))
 }
 
 fn Learner.score_best(edit self, run_errors: [F64?]) {

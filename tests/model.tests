@@ -37,6 +37,18 @@ fn Model.record(edit self, measured: [F64?]) -> Outcome {
   @runs.push(errors)
   while @runs.size > @tuning.report_runs { @runs.remove(0) }
   @last_error = (errors.values().sum(error => error * error) / F64(errors.size)).sqrt()
+  outcome: Outcome = if @is_held_up(errors) { :partial } else { @act_on(errors) }
+  @last_four.push(errors)
+  if @last_four.size > 4 { @last_four.remove(0) }
+  outcome
+}
+
+fn Model.is_held_up(self, errors: Map<Int, F64>) -> Bool {
+  if @has_baseline or @is_worse(errors) { return false }
+  @is_worse(latest_of(@last_four + [errors])) and @last_four.any(run => @is_worse(run))
+}
+
+fn Model.act_on(edit self, errors: Map<Int, F64>) -> Outcome {
   outcome = @outcome(errors)
   if outcome == :improved { @gains_that_worked.push(@tuning.gain) }
   if outcome == :baseline {
@@ -66,8 +78,6 @@ fn Model.record(edit self, measured: [F64?]) -> Outcome {
   }
 
   if @worse_runs == 0 { @row.clear() } else { @row.push(errors) }
-  @last_four.push(errors)
-  if @last_four.size > 4 { @last_four.remove(0) }
   outcome
 }
 

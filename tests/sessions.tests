@@ -50,10 +50,14 @@ test "after a retreat, the worse run that uses up the patience is the baseline" 
   expect learner.tuning.gain == 1.0 and learner.commands == [16.0; 4]
 }
 
-test "after a retreat, a run that isn't worse is the baseline, whatever its gaps" {
+test "after a retreat, the fifth run that isn't worse is the baseline, whatever its gaps" {
   var learner = just_retreated()
   if each(false, true) {
     expect learner.record(:completed([9.0, 9.0, 9.0, 2.0])) == :worse
+  }
+
+  for _ in 0..4 {
+    expect learner.record(:completed([9.0, none, none, none])) == :partial
   }
 
   expect learner.record(:completed([9.0, none, none, none])) == :baseline
