@@ -1,0 +1,58 @@
+// Tasks that wrap and have a delay, so that each run begins by showing the one before.
+
+import random
+import relearn { Learner, Task, Tuning }
+import ./sessions { run_of, runs_of, tens, usual }
+
+const daily = Task { ..tens, wraps: true }
+const hourly = Task { ..daily, target: [10.0; 24], first_commands: [0.0; 24] }
+const late = Tuning { ..usual, delay: 1 }
+
+// Each sample measures the command that came `delay` before it, times that command's response.
+type Machine { responses: List<F64>, pending: List<F64> }
+
+fn Machine.new(learner: Learner, last_response: F64 = 1.0) -> Machine {
+  Machine {
+    responses: List.filled(learner.commands.size - 1, 1.0) + [last_response],
+    pending: List.filled(learner.tuning.delay, 0.0),
+  }
+}
+
+fn Machine.run(edit self, commands: [F64]) -> List<F64?> {
+  var shown = @pending + List.filled_by(commands.size, at => @responses[at] * commands[at])
+  @pending = shown.split_off(commands.size)
+  shown.map(value => some(value))
+}
+
+test "with a high gain, the best commands stay good, and learning settles" {
+  (task, tuning, tolerance) = each(
+    (daily, Tuning { ..late, gain: 1.2 }, 0.01),
+    (hourly, Tuning { gain: 1.2, delay: 3 }, 1.5),
+    (hourly, Tuning { gain: 3.0, delay: 3 }, 1.5),
+    (hourly, Tuning { gain: 1.5, delay: 6 }, 1.5),
+  )
+
+  var learner = Learner(task, Tuning { ..tuning, patience: each(1..=3) })
+  var machine = Machine(learner)
+  for run in 1..=1000 {
+    if run >= 100 {
+      expect learner.commands.all(command => command.is_near(10.0, tolerance))
+    }
+
+    _ = run_of(edit learner, machine.run(learner.commands))
+    expect learner.best_commands.all(command => 0.0 <= command <= 20.0)
+  }
+}
+
+test "so they do if the gain is only too high for the last command" {
+  var learner = Learner(daily, Tuning { ..late, patience: each(1..=3) })
+  var machine = Machine(learner, last_response: 5.0)
+  for run in 1..=1000 {
+    for at, wanted in [10.0, 10.0, 10.0, 2.0] {
+      if run >= 200 { expect learner.commands[at].is_near(wanted, 0.01) }
+    }
+
+    _ = run_of(edit learner, machine.run(learner.commands))
+    expect 0.0 <= learner.best_commands[3] <= 5.0
+  }
+}
