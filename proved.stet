@@ -213,6 +213,28 @@ pub fn a_dead_sensor_stops_its_command(edit learner: Learner, trace: [F64?], at:
   learner.record(:completed(trace))
 }
 
+// Takes two runs in a row of a task that wraps. If the second sets the score to beat, then each of
+// its readings that came from the first was caused by a command that the best sequence has too.
+pub fn the_best_is_scored_by_its_own_readings(
+  edit learner: Learner,
+  first: [F64?],
+  second: [F64?],
+) -> Outcome {
+  spec start = old learner
+
+  proved require learner.task.wraps
+
+  claim if succeeds and result is :baseline | :improved {
+    every at in 0..start.tuning.delay {
+      spec cause = start.commands.size - start.tuning.delay + at
+      second[at] is none or start.commands[cause] == learner.best_commands[cause]
+    }
+  }
+
+  _ = learner.record(:completed(first))
+  learner.record(:completed(second))
+}
+
 // What a caller can do between two completed runs.
 pub type Call = abort | retreat | retune(Tuning)
 
