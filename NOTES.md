@@ -17,9 +17,10 @@
 11. A save that's cut short, has extra bytes or has any one byte changed is refused as damaged.
 12. Every release reads the saves of all earlier ones.
 13. With `max_move` set, learning never moves a command further than that from one run to the next, however wild the readings are, apart from the rounding of the new command.
-14. Without `max_move`, the commands, outcomes and reports are as they were before that setting was added, bit for bit, except where README.md's rules under "Missing samples" change them.
+14. Without `max_move`, the commands, outcomes and reports are as they were before that setting was added, bit for bit, except where README.md's rules under "Tasks that wrap" and "Missing samples" change them.
 15. A command doesn't move by learning while its sample is missing, if its recent error holds it at a limit or the sample has been missing for five completed runs.
 16. After a retreat, gaps alone hold up learning for at most four completed runs in a row.
+17. On a task that wraps, commands never become the best on the strength of readings that other commands caused.
 
 ## Other rules
 - Smoothing uses triangular weights, such as 1 2 3 2 1, shared among the samples that were measured.

@@ -50,21 +50,27 @@ This prints `0.0 2.5 5.0 5.0 2.5 0.0`, and then `repeating`, since the small err
 
 An error is the target minus the measurement. A `Stretch` leaves out its `end`. Set the task's `wraps` if each run leads straight into the next, as days do. Every number has to be within ±1e100, so that its square fits in an F64.
 
-If the task wraps, a run's first `delay` samples come from the run before, but unless that was aborted, the learner credits them to the current commands. So the last commands are corrected a run late, and may be worse in a new best than in the old one. To avoid that, run each sequence twice and record only the second run.
-
 | Outcome | The run | The next commands |
 |-|-|-|
 | `:baseline` | set the error to beat, since it was the first, settled a retreat (see below), or was another of the best commands that wasn't partial or worse | are corrected |
 | `:improved` | beat the best, and is now the best | are corrected |
 | `:steady` | was no better, but within the tolerance | are corrected |
 | `:partial` | wasn't worse, but had too many gaps to become the best, or missed the place where a worse run went wrong | are corrected, but stay just after a retreat |
+| `:partial` | was a lead-in (see "Tasks that wrap") | stay |
 | `:worse` | was worse than the best | stay, in case it was a passing disturbance |
 | `:retreated` | was worse once too often | are the best ones, and the gain is halved |
 | `:ignored` | was aborted | stay |
 
-After a retreat, the first completed run that isn't worse is the `:baseline`, unless its gaps may hide what went wrong (see "Missing samples"). Worse runs get the usual patience. The one that uses it up shows that the machine has changed, and is the `:baseline`, never another retreat.
+After a retreat, the first completed run that isn't worse or a lead-in is the `:baseline`, unless its gaps may hide what went wrong (see "Missing samples"). Worse runs get the usual patience. The one that uses it up shows that the machine has changed, and is the `:baseline`, never another retreat.
 
 When the machine has changed, the gain goes back to the one furthest from zero that has worked, and that run's correction uses it. A gain has worked if it was the current one when a run was `:improved`. If none has, the gain stays. Apart from that, it only rises by itself when an edited task starts afresh, so a drift that's too slow to make runs worse doesn't bring it back. An `error_floor` keeps noise from wearing it down.
+
+## Tasks that wrap
+If the task wraps and has a delay, a run's first `delay` samples show the last commands of the run before. So there's one more rule: **a run that has a reading from a command that has since changed isn't judged, and its commands are run again.**
+
+Such a run is a *lead-in*. It's `:partial`, however good or bad it is, and counts in the report and `last_error`. It changes neither the commands, the best, its score, the gain nor `worse_runs`. A correction, a retreat or an edit that changes the last `delay` commands is usually followed by one, so learning takes two runs for each correction, and a retreat comes one run later. Record every run, and call `retreat()` if a lead-in is too bad to repeat.
+
+The learner assumes that the machine was already running the first commands. If it wasn't, begin with `record(:aborted)`, which leaves out the first run's first `delay` samples.
 
 ## Missing samples
 A sample's *recent error* is the latest one measured there in the four completed runs before the one that you're recording.
@@ -115,7 +121,7 @@ With the same task, a restart makes no difference. If you've edited the task, th
 
 If the target is the same and fitting leaves the best commands the same, everything else carries on as saved. For this, 0 and -0 are the same. Otherwise the old scores no longer apply, so learning starts afresh:
 - The fitted best commands are both the next commands and the ones to fall back on.
-- Every recorded error is forgotten. The report is all `:unknown`, there's no `last_error`, `worse_runs` is 0, and the next accepted trace is the `:baseline`, however bad it is.
+- Every recorded error is forgotten. The report is all `:unknown`, there's no `last_error`, `worse_runs` is 0, and the next accepted trace that isn't a lead-in is the `:baseline`, however bad it is.
 - The gain goes back to the largest that has worked, if any has, and that one still counts as having worked. The other settings stay.
 - If the task wraps, an aborted run still makes the next trace's first `delay` samples missing.
 
@@ -133,7 +139,7 @@ With a million samples and a full default report, a save is about 110 MB, and sa
 ## Tuning
 | Setting | Default | Meaning |
 |-|-|-|
-| `gain` | | How far a command moves for each unit of error. If one unit of command moves the measurement by r, start near 0.5 / r, which is negative for a cooler. Near 2 / r, the runs swing without getting worse, so no retreat will mend that. If the task wraps and has a delay, halve both figures. |
+| `gain` | | How far a command moves for each unit of error. If one unit of command moves the measurement by r, start near 0.5 / r, which is negative for a cooler. Near 2 / r, the runs swing without getting worse, so no retreat will mend that. |
 | `delay` | | How many samples pass before a command shows in the measurement. |
 | `smoothing` | 1 | How many samples on each side an error is averaged with. More lets in less noise, but finer detail is learned slowly or not at all. |
 | `tolerance` | 0.25 | A run is worse if its error is above the best run's by more than this fraction. |
@@ -187,8 +193,8 @@ These hold for every input and every order of calls. Resuming with an edited tas
 - A save that's cut short, has extra bytes or has any one byte changed is refused as `:damaged`, unless the task is invalid. An invalid task always gets a `TaskError`.
 
 ### Where the proofs stop
-- **The best commands aren't proved to be good, or the best that you've run.** Each `:baseline` replaces their score, and after a retreat it can be any amount worse. One wild reading in a `:baseline` can let harmful commands become the best. And a score says nothing about commands whose effect the run didn't measure, such as the last `delay` commands of a task that wraps.
-- **A retreat isn't proved to lower the gain for long.** The learner takes `patience` worse runs after a retreat to mean that the machine has changed, though a disturbance or bad best commands look the same. If the task wraps and the gain is too high, this can repeat until the best commands reach your limits. REVIEWS.md has a case.
+- **The best commands aren't proved to be good, or the best that you've run.** Each `:baseline` replaces their score, and after a retreat it can be any amount worse. One wild reading in a `:baseline` can let harmful commands become the best. And a score says nothing about commands whose effect the run didn't measure, such as those behind a gap.
+- **A retreat isn't proved to lower the gain for long.** The learner takes `patience` worse runs after a retreat to mean that the machine has changed, though a disturbance or bad best commands look the same.
 - **`max_move` limits each move, and not their total.** A sensor that stays wrong can take a command to its limit, one move at a time.
 - Changes to several bytes of a save are left to a 64-bit checksum, which catches accidents but not forgery. A forged save still has to keep the rules, but can hold commands that were never learned.
 - Scores and corrections are rounded as F64s. The smoothed error is proved to be the weighted mean only for whole numbers up to 1e15 / (smoothing + 1)². For other numbers, that's only tested.

@@ -9,11 +9,11 @@ import ./tuning { is_no_stronger }
 
 // Takes a learner in any state, and a run that becomes its best, gaps or not. If the runs after
 // that are all worse than it, then within the patience the commands that it used are back.
-// The gain that it left is halved too.
+// The gain that it left is halved too. A lead-in can add one run.
 pub fn worse_runs_bring_back_the_best(start: Learner, good: [F64?], later: [List<F64?>]) -> Bool {
   spec target = start.task.target
 
-  proved require later.size == start.tuning.patience
+  proved require later.size == start.tuning.patience + min(start.overlap(), 1)
   proved require start.accepts(good)
   proved require every trace in later {
     is_valid_trace(trace, target.size)
@@ -27,7 +27,8 @@ pub fn worse_runs_bring_back_the_best(start: Learner, good: [F64?], later: [List
 
   gain = learner.tuning.gain
   for at, trace in later {
-    invariant at < start.tuning.patience and learner.worse_runs == at
+    invariant at - min(start.overlap(), 1) <= learner.worse_runs < start.tuning.patience
+    invariant at == 0 or learner.is_settled()
     invariant identical(learner.tuning, Tuning { ..start.tuning, gain })
     invariant learner.best_commands == start.commands
     invariant learner.has_to_beat(start.errors_for(good)) and learner.counts_every_sample()
@@ -117,19 +118,27 @@ pub fn a_disturbance_never_undoes_a_retreat(edit learner: Learner, later: [List<
     }
   }
 
-  claim succeeds and learner.has_held_since(start) and learner.worse_runs == later.size
+  spec lead_ins = if later.first() is some(first) and start.is_lead_in(first) { 1 } else { 0 }
+
+  claim succeeds and learner.has_held_since(start) and learner.worse_runs == later.size - lead_ins
 
   for at, trace in later {
-    invariant learner.has_held_since(start) and learner.worse_runs == at
+    invariant learner.has_held_since(start)
+    invariant if at == 0 {
+      identical(learner, start)
+    } else {
+      learner.is_settled() and learner.worse_runs == at - lead_ins
+    }
+
     invariant learner.counts_every_sample() == (at > 0 or start.counts_every_sample())
 
     _ = learner.record(:completed(trace))
   }
 }
 
-// After a retreat, five completed runs in a row are never all partial, whatever their gaps.
+// After a retreat and any lead-in, five completed runs in a row are never all partial.
 pub fn gaps_hold_up_at_most_four_runs(start: Learner, later: [List<F64?>]) -> Bool {
-  proved require start.awaits_baseline() and later.size == 5
+  proved require start.awaits_baseline() and later.size == 5 and not start.is_lead_in(later[0])
   proved require every trace in later { start.accepts(trace) }
 
   claim succeeds and result
@@ -138,6 +147,7 @@ pub fn gaps_hold_up_at_most_four_runs(start: Learner, later: [List<F64?>]) -> Bo
   for at, trace in later {
     invariant at < 5 and learner.awaits_baseline() and learner.has_held_since(start)
     invariant not learner.had_worse_run_within(at)
+    invariant if at == 0 { identical(learner, start) } else { learner.is_settled() }
     invariant learner.counts_every_sample() == (at > 0 or start.counts_every_sample())
 
     if learner.record(:completed(trace)) != :partial { return true }
@@ -324,9 +334,7 @@ pub fn Session.record(edit self, run: Run) -> Outcome {
 
   claim if succeeds {
     spec gain = @learner.tuning.gain
-    if run is :completed(trace)
-        and start.finds_machine_changed(start.errors_for(trace))
-        and not @worked.is_empty() {
+    if run is :completed(trace) and start.finds_machine_changed(trace) and not @worked.is_empty() {
       @worked.has(gain) and every other in @worked { other.abs() <= gain.abs() }
     } else {
       gain == if result == :retreated { start.tuning.gain / 2.0 } else { start.tuning.gain }

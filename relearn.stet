@@ -6,7 +6,7 @@ pub module
 // A panic would stop the machine that the caller is running.
 must only panic explicitly
 
-part saving
+part lead_in, saving
 
 import ./correction { corrected, is_correction }
 import ./errors {
@@ -40,7 +40,8 @@ pub type Outcome =
   | improved
   // It was no better than the best, but within the tolerance.
   | steady
-  // It had too many gaps to become the best, or missed the place where a worse run went wrong.
+  // It had too many gaps to become the best, or missed the place where a worse run went wrong. Or
+  // the task wraps, and it began by showing other commands, so it wasn't judged.
   | partial
   // It was worse than the best. The commands are kept, in case that was a passing disturbance.
   | worse
@@ -76,6 +77,9 @@ pub type Learner {
   row_errors: List<F64?>? = none,
   // The errors of the latest completed runs, oldest first.
   history: List<List<F64?>> = [],
+  // If the task wraps, the commands of the last completed run. Any that aren't known are left out,
+  // and count as having changed.
+  last_commands: List<F64>,
 }
   claim @task.is_valid() and @tuning.is_valid(@task.target.size)
   claim if @working_gain is some(gain) { is_usable(gain) and is_no_stronger(@tuning.gain, gain) }
@@ -118,6 +122,7 @@ pub fn Learner.new(take task: Task, tuning: Tuning) -> Learner fails TaskError |
       and result.needs_baseline
       and not result.follows_abort
       and result.working_gain is none
+      and result.is_settled()
   }
 
   task.check()
@@ -125,6 +130,7 @@ pub fn Learner.new(take task: Task, tuning: Tuning) -> Learner fails TaskError |
   Learner {
     commands: task.first_commands,
     best_commands: task.first_commands,
+    last_commands: if task.wraps { task.first_commands } else { [] },
     best_errors: List<F64?>.filled(task.target.size, none),
     errors_to_beat: List<F64?>.filled(task.target.size, none),
     task,
@@ -154,9 +160,7 @@ pub fn Learner.record(edit self, run: Run) -> Outcome fails TraceError {
 
   claim if succeeds and result == :retreated {
     @has_retreated_from(old self) and old @worse_runs + 1 >= @tuning.patience
-  } else if succeeds
-      and run is :completed(trace)
-      and (old self).finds_machine_changed((old self).errors_for(trace)) {
+  } else if succeeds and run is :completed(trace) and (old self).finds_machine_changed(trace) {
     identical(@tuning, Tuning { ..old @tuning, gain: @working_gain else old @tuning.gain })
   } else {
     identical(@tuning, old @tuning)
@@ -181,7 +185,12 @@ pub fn Learner.record(edit self, run: Run) -> Outcome fails TraceError {
       follows_abort: false,
       last_error: @last_error,
       history: @history,
+      last_commands: @last_commands,
     })
+  }
+
+  claim if succeeds and run is :completed(_) {
+    identical(@last_commands, if @task.wraps { old @commands } else { old @last_commands })
   }
 
   claim if succeeds and run is :completed(trace) and not (old self).has_to_repeat(trace) {
@@ -233,7 +242,8 @@ fn Learner.record_errors(edit self, run_errors: [F64?]) -> Outcome {
   proved require are_valid_errors(run_errors, @task.target.size)
 
   recents = recent_of(@history, run_errors.size)
-  is_inconclusive = @hides_worse_run(run_errors, recents)
+  is_inconclusive = @carried_into(run_errors).has(true) or @hides_worse_run(run_errors, recents)
+  if @task.wraps { @last_commands = @commands }
   @last_error = root_mean_square(run_errors)
   @history.push(run_errors)
   @history.remove_range(0, max(0, @history.size - @tuning.report_runs))
@@ -338,7 +348,7 @@ internal spec fn Learner.had_worse_run_within(self, run_count: Int) -> Bool {
 }
 
 internal spec fn Learner.has_to_repeat(self, trace: [F64?]) -> Bool {
-  @is_held_up_by_gaps(@errors_for(trace))
+  @is_lead_in(trace) or @is_held_up_by_gaps(@errors_for(trace))
 }
 
 // A gap doesn't show that an error has gone. So to end a row of worse runs, a run also has to pass
@@ -538,8 +548,11 @@ internal spec fn Learner.finds_worse(self, run_errors: [F64?]) -> Bool {
   verdict_on(run_errors, @best_errors, @errors_to_beat, @tuning) == :worse
 }
 
-internal spec fn Learner.finds_machine_changed(self, run_errors: [F64?]) -> Bool {
-  @needs_baseline and @finds_worse(run_errors) and @worse_runs + 1 >= @tuning.patience
+internal spec fn Learner.finds_machine_changed(self, trace: [F64?]) -> Bool {
+  @needs_baseline
+    and not @has_to_repeat(trace)
+    and @finds_worse(@errors_for(trace))
+    and @worse_runs + 1 >= @tuning.patience
 }
 
 internal spec fn Learner.remembers_largest_of(self, gains: [F64]) -> Bool {

@@ -44,6 +44,7 @@ data Snapshot {
   errors_to_beat: List<F64?>,
   row_errors: List<F64?>?,
   history: List<List<F64?>>,
+  last_commands: List<F64> = [],
 }
 
 Snapshot is Bytes { is_saved = true }
@@ -74,6 +75,7 @@ fn Learner.snapshot(self) -> Snapshot {
     errors_to_beat: @errors_to_beat,
     row_errors: @row_errors,
     history: @history,
+    last_commands: @last_commands,
   }
 }
 
@@ -153,6 +155,7 @@ fn Snapshot.into_learner(take self, take task: Task) -> Learner {
       tuning: Tuning { ..@tuning, gain: @working_gain else @tuning.gain },
       commands: best_commands,
       best_commands,
+      last_commands: @last_commands,
       follows_abort: @follows_abort,
       working_gain: @working_gain,
       best_errors: List<F64?>.filled(task.target.size, none),
@@ -174,6 +177,7 @@ fn Snapshot.into_learner(take self, take task: Task) -> Learner {
     errors_to_beat: @errors_to_beat,
     row_errors: @row_errors,
     history: @history,
+    last_commands: @last_commands,
     task,
   }
 }
@@ -201,4 +205,5 @@ internal spec fn Learner.starts_afresh_from(self, saved: Learner) -> Bool {
     })
     and identical(@working_gain, saved.working_gain)
     and @follows_abort == saved.follows_abort
+    and identical(@last_commands, saved.last_commands)
 }

@@ -17,6 +17,37 @@ test "a save is of version 2, so that a release without max_move doesn't call it
   expect opened(saved)?.version == 2
 }
 
+// Users have saves like this one, so never write it again to make this test pass.
+const version_1: [u8] = embed "tests/version_1.save"
+
+test "a save that the first release wrote can still be read" {
+  daily = Task { ..pair, target: [10.0; 4], first_commands: [0.0; 4], wraps: true }
+  expect Learner.resume(version_1, daily).snapshot() == Snapshot {
+    target: daily.target,
+    wraps: true,
+    tuning: Tuning {
+      gain: 0.25,
+      delay: 1,
+      smoothing: 0,
+      tolerance: 0.125,
+      error_floor: 0.0625,
+      min_coverage: 0.75,
+      patience: 3,
+      report_runs: 6,
+    },
+    commands: [4.0; 4],
+    best_commands: [4.0; 4],
+    worse_runs: 1,
+    needs_baseline: true,
+    follows_abort: true,
+    working_gain: 0.5,
+    best_errors: [1.0, none, 1.0, 1.0],
+    errors_to_beat: [1.0, 8.0, 1.0, 1.0],
+    row_errors: some([2.0, 1.0, none, 1.0]),
+    history: [[8.0, 8.0, 8.0, 8.0], [1.0, none, 1.0, 1.0], [2.0, 1.0, none, 1.0]],
+  }
+}
+
 test "an intact save of an unknown version is refused as that, whatever it holds or is for" {
   version = u32(each(0, 3, 0xffff_ffff))
   contents = bytes.encode(during_a_row())

@@ -16,17 +16,18 @@ fn main() {
   }
 
   var learner = Learner(task, Tuning { gain: 0.5, delay, smoothing: length / 10 })
-  for run in 0..10 {
+  for run in 0..19 {
     measured = List.filled_by(length, at => {
       is_missing = (at + run) % 10 == 0
       if is_missing { none } else { some(learner.commands[(at - delay).floor_mod(length)]) }
     })
 
     outcome = learner.record(:completed(measured))
-    if outcome is not :baseline | :improved { panic("run {run} was {outcome.name}") }
+    is_expected = if run % 2 == 1 { outcome == :partial } else { outcome is :baseline | :improved }
+    if not is_expected { panic("run {run} was {outcome.name}") }
   }
 
-  // Ten runs each halve the error, gaps or not.
+  // The ten runs that aren't lead-ins each halve the error, gaps or not.
   if learner.commands[..10].any(command => command != 0.0) { panic("a locked command changed") }
   if learner.commands[10..].any(command => command != 8.0 - 8.0 / 1024.0) {
     panic("it didn't learn")

@@ -8,6 +8,7 @@ data Model {
   tuning: Tuning,
   commands: List<F64>,
   best: List<F64>,
+  last_run: List<F64>,
   best_run: Map<Int, F64> = Map(),
   best_errors: Map<Int, F64> = Map(),
   last_error: F64? = none,
@@ -37,10 +38,19 @@ fn Model.record(edit self, measured: [F64?]) -> Outcome {
   @runs.push(errors)
   while @runs.size > @tuning.report_runs { @runs.remove(0) }
   @last_error = (errors.values().sum(error => error * error) / F64(errors.size)).sqrt()
-  outcome: Outcome = if @is_held_up(errors) { :partial } else { @act_on(errors) }
+  own = @caused_by_commands(errors)
+  @last_run = @commands
+  outcome: Outcome = if own != errors or @is_held_up(errors) { :partial } else { @act_on(errors) }
   @last_four.push(errors)
   if @last_four.size > 4 { @last_four.remove(0) }
   outcome
+}
+
+fn Model.caused_by_commands(self, take errors: Map<Int, F64>) -> Map<Int, F64> {
+  shown = (@last_run + @commands).last_items(@length() + @tuning.delay)
+  if_repeated = (@commands + @commands).last_items(@length() + @tuning.delay)
+  if @task.wraps { errors.retain((at, _) => shown[at] == if_repeated[at]) }
+  errors
 }
 
 fn Model.is_held_up(self, errors: Map<Int, F64>) -> Bool {
@@ -117,6 +127,7 @@ fn Model.resume(edit self, task: Task) {
     tuning,
     commands: best,
     best,
+    last_run: @last_run,
     was_aborted: @was_aborted,
     gains_that_worked: @gains_that_worked,
   }
@@ -289,6 +300,7 @@ fn model_of(setup: Setup, length: Int) -> Model {
     tuning: setup.settings.tuning(length),
     commands: first_commands,
     best: first_commands,
+    last_run: first_commands,
   }
 }
 

@@ -146,29 +146,6 @@ test "an invalid task gets its own error, whatever the bytes" {
 }
 
 // Users have saves like this one, so never write it again to make this test pass.
-const version_1: [u8] = embed "version_1.save"
-
-test "a save that the first release wrote can still be read" {
-  daily = Task { ..tens, wraps: true }
-  tuning = Tuning {
-    ..usual,
-    delay: 1,
-    tolerance: 0.125,
-    error_floor: 0.0625,
-    min_coverage: 0.75,
-    patience: 3,
-    report_runs: 6,
-  }
-
-  var learner = after_runs_of([2.0], daily, tuning)
-  expect learner.record(:completed([9.0, none, 9.0, 9.0])) == :improved
-  learner.retreat()
-  expect learner.record(:completed([8.0, 9.0, none, 9.0])) == :worse
-  _ = learner.record(:aborted)
-  expect Learner.resume(version_1, daily) == learner
-}
-
-// Never write this one again either.
 const version_2: [u8] = embed "version_2.save"
 
 test "a save from the release that added max_move can still be read" {

@@ -1,6 +1,5 @@
 // Tasks that wrap and have a delay, so that each run begins by showing the one before.
 
-import random
 import relearn { Learner, Task, Tuning }
 import ./sessions { run_of, runs_of, tens, usual }
 
@@ -55,4 +54,44 @@ test "so they do if the gain is only too high for the last command" {
     _ = run_of(edit learner, machine.run(learner.commands))
     expect 0.0 <= learner.best_commands[3] <= 5.0
   }
+}
+
+test "new commands are run twice, and the lead-in only counts in the report and the last error" {
+  var learner = Learner(daily, late)
+  level = each(9.5, -999.0)
+  expect runs_of(edit learner, [2.0, level]) == [:baseline, :partial]
+  expect learner.commands == [4.0; 4] and learner.best_commands == [0.0; 4]
+  expect learner.last_error == 10.0 - level and learner.worse_runs == 0
+  expect runs_of(edit learner, [9.0, 9.0, 9.0]) == [:improved, :partial, :steady]
+  expect learner.commands == [5.0; 4] and learner.report() == [:repeating(1.0); 4]
+}
+
+test "what the abandoned commands leave after a retreat isn't taken for a changed machine" {
+  var learner = Learner(daily, Tuning { ..late, patience: 1 })
+  expect runs_of(edit learner, [2.0, 9.0, 9.0, 5.0, 5.0]).last() == :retreated
+  expect run_of(edit learner, [5.0, 9.0, 9.0, 9.0]) == :partial
+  expect runs_of(edit learner, [9.0]) == [:baseline] and learner.tuning.gain == 0.25
+}
+
+test "there's no lead-in if the last commands haven't changed" {
+  var learner = Learner(daily, late)
+  expect run_of(edit learner, [10.0, 2.0, 2.0, 2.0]) == :baseline
+  expect run_of(edit learner, [10.0, 9.0, 9.0, 9.0]) == :improved
+}
+
+test "starting afresh after an edit needs a lead-in too" {
+  var learner = Learner(daily, late)
+  _ = runs_of(edit learner, [2.0, 4.0])
+  learner = Learner.resume(learner.save(), Task { ..daily, target: [12.0; 4] })
+  expect runs_of(edit learner, [4.0, 0.0]) == [:partial, :baseline]
+  expect learner.commands == [6.0; 4]
+}
+
+// The release before lead-ins wrote this after a run of 2. Never write it again.
+const version_2: [u8] = embed "wrapping_version_2.save"
+
+test "so does an earlier save, which doesn't say what was run last" {
+  var learner = Learner.resume(version_2, daily)
+  expect learner.commands == [4.0; 4] and learner.tuning == late
+  expect runs_of(edit learner, [9.0, 9.0]) == [:partial, :improved]
 }
