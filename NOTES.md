@@ -25,6 +25,9 @@
 ## Other rules
 - Smoothing uses triangular weights, such as 1 2 3 2 1, shared among the samples that were measured.
 - Every completed run counts among the four that give recent errors, even one that was worse or came before a retreat. An aborted run doesn't.
+- A lead-in's reading from a command that has since changed can be a recent error, but counts as missing toward the five runs that stop a command.
+- A run whose first `delay` samples are all missing, as after an aborted run, is never a lead-in.
+- A lead-in fills gaps only in the next completed run, and only if that has the same commands and there's still a delay.
 - A command that's locked, or is at a limit that its own error pushes against, stays as it is, and its error isn't spread to its neighbors.
 - A move is cut to `max_move` before it's added to the command. So if `max_move` is under half the gap to the next F64, that command never moves.
 - Unless the task wraps, the last `delay` commands never change, and the first `delay` errors correct nothing.

@@ -70,6 +70,8 @@ If the task wraps and has a delay, a run's first `delay` samples show the last c
 
 Such a run is a *lead-in*. It's `:partial`, however good or bad it is, and counts in the report and `last_error`. It changes neither the commands, the best, its score, the gain nor `worse_runs`. A correction, a retreat or an edit that changes the last `delay` commands is usually followed by one, so learning takes two runs for each correction, and a retreat comes one run later. Record every run, and call `retreat()` if a lead-in is too bad to repeat.
 
+A lead-in's other readings aren't wasted. They fill the gaps of the run that repeats it, for that run's score and correction, unless it's worse without them.
+
 The learner assumes that the machine was already running the first commands. If it wasn't, begin with `record(:aborted)`, which leaves out the first run's first `delay` samples.
 
 ## Missing samples

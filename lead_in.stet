@@ -22,6 +22,51 @@ fn Learner.carried_into(self, run_errors: [F64?]) -> List<Bool> {
   })
 }
 
+// Fills a run's gaps from its lead-in, if it had one. Otherwise a sample that's missing in every
+// other run might never be learned from. This never excuses a run that's worse by itself.
+fn Learner.with_lead_in(self, run_errors: [F64?]) -> List<F64?> {
+  proved require are_valid_errors(run_errors, @task.target.size)
+
+  claim identical(result, @judged(run_errors))
+  claim are_valid_errors(result, @task.target.size)
+
+  if not @follows_lead_in() or @is_worse(run_errors) { return run_errors }
+  List.filled_by(
+    run_errors.size,
+    at => run_errors[at] else own_error(@history, @carried_over, 1, at),
+  )
+}
+
+fn Learner.follows_lead_in(self) -> Bool {
+  @carried_lately().last()?.has(true) == true and @last_commands == @commands
+}
+
+// Once the delay has been retuned to 0, earlier lead-ins count as ordinary runs.
+fn Learner.carried_lately(self) -> [List<Bool>] {
+  if @overlap() > 0 { @carried_over } else { [] }
+}
+
+spec fn Learner.judged(self, run_errors: [F64?]) -> [F64?] {
+  opaque
+
+  claim is_part_of(run_errors, result)
+  claim if @finds_worse(run_errors) { identical(result, run_errors) }
+  claim every at, error in result {
+    identical(error, run_errors[at])
+      or (identical(error, @past_error(1, at))
+        and @has_own_reading(at)
+        and @last_commands == @commands)
+  }
+
+  if not @follows_lead_in() or @finds_worse(run_errors) { return run_errors }
+  range_list(0, run_errors.size)
+    .map(at => run_errors[at] else own_error(@history, @carried_over, 1, at))
+}
+
+internal spec fn Learner.has_own_reading(self, at: Int) -> Bool {
+  own_error(@history, @carried_over, 1, at) is not none
+}
+
 spec fn Learner.is_carried_over(self, run_errors: [F64?], at: Int) -> Bool {
   cause = @commands.size + at - @tuning.delay
   run_errors.get(at) is some(some(_)) and @last_commands.get(cause) != @commands.get(cause)

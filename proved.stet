@@ -17,7 +17,7 @@ pub fn worse_runs_bring_back_the_best(start: Learner, good: [F64?], later: [List
   proved require start.accepts(good)
   proved require every trace in later {
     is_valid_trace(trace, target.size)
-      and is_worse_than(errors_in(target, trace), start.errors_for(good), start.tuning)
+      and is_worse_than(errors_in(target, trace), start.judged_errors(good), start.tuning)
   }
 
   claim succeeds and result
@@ -30,10 +30,15 @@ pub fn worse_runs_bring_back_the_best(start: Learner, good: [F64?], later: [List
     invariant at - min(start.overlap(), 1) <= learner.worse_runs < start.tuning.patience
     invariant at == 0 or learner.is_settled()
     invariant identical(learner.tuning, Tuning { ..start.tuning, gain })
-    invariant learner.best_commands == start.commands
-    invariant learner.has_to_beat(start.errors_for(good)) and learner.counts_every_sample()
+    invariant identical(learner.task, start.task) and learner.best_commands == start.commands
+    invariant learner.has_to_beat(start.judged_errors(good)) and learner.counts_every_sample()
 
-    if learner.record(:completed(trace)) == :retreated {
+    prove learner.finds_worse(learner.judged_errors(trace))
+    spec is_lead_in = learner.is_lead_in(trace)
+    prove learner.has_to_repeat(trace) == is_lead_in
+    outcome = learner.record(:completed(trace))
+    prove if is_lead_in { outcome == :partial } else { outcome is :worse | :retreated }
+    if outcome == :retreated {
       return learner.commands == start.commands and learner.tuning.gain == gain / 2.0
     }
   }
@@ -42,33 +47,44 @@ pub fn worse_runs_bring_back_the_best(start: Learner, good: [F64?], later: [List
 }
 
 // Once a run has become the best, no run that's further off takes its place, whatever gaps either
-// has. That lasts until the best commands are run again, and so get a new score.
+// has. That lasts until the best commands are run again, and so get a new score. A lead-in may fill
+// a run's gaps, so the second result says whether each run was still further off with them filled.
 pub fn further_runs_never_displace_the_best(
   start: Learner,
   good: [F64?],
   later: [List<F64?>],
-) -> Bool {
+) -> (Bool, ProofOnly<Bool>) {
   spec target = start.task.target
 
   proved require start.accepts(good)
   proved require every trace in later {
     is_valid_trace(trace, target.size)
-      and is_further_off(errors_in(target, trace), start.errors_for(good))
+      and is_further_off(errors_in(target, trace), start.judged_errors(good))
   }
 
-  claim succeeds and result
+  claim succeeds and if start.overlap() == 0 or result.1 { result.0 }
 
   var learner = start
-  if learner.record(:completed(good)) is not :baseline | :improved { return true }
+  if learner.record(:completed(good)) is not :baseline | :improved {
+    return (true, proof_only(true))
+  }
 
+  spec best = start.judged_errors(good)
+  spec var were_further = true
   for trace in later {
-    invariant learner.has_to_beat(start.errors_for(good)) or learner.awaits_baseline()
-    invariant learner.counts_every_sample()
+    invariant if were_further {
+      learner.best_commands == start.commands
+        and (learner.has_to_beat(best) or learner.awaits_baseline())
+    }
 
+    invariant learner.counts_every_sample() and learner.overlap() == start.overlap()
+    invariant were_further or start.overlap() > 0
+
+    spec were_further = were_further and is_further_off(learner.judged_errors(trace), best)
     if learner.record(:completed(trace)) == :baseline { break }
   }
 
-  learner.best_commands == start.commands
+  (learner.best_commands == start.commands, proof_only(were_further))
 }
 
 // Takes a run that starts a row of worse ones. If later runs differ from it only by having more
@@ -91,9 +107,10 @@ pub fn gaps_never_clear_a_worse_run(start: Learner, bad: [F64?], later: [List<F6
   for trace in later {
     invariant identical(learner.task.target, target)
       and learner.best_commands == start.best_commands
-    invariant learner.is_in_row_after(start.errors_for(bad)) and learner.counts_every_sample()
+    invariant learner.is_in_row_after(start.judged_errors(bad)) and learner.counts_every_sample()
 
     prove is_part_of(errors_in(target, trace), start.errors_for(bad))
+    prove is_part_of(learner.judged_errors(trace), start.judged_errors(bad))
     if learner.record(:completed(trace)) == :retreated {
       return learner.commands == start.best_commands
     }
@@ -174,7 +191,7 @@ pub fn no_reading_throws_a_command(edit learner: Learner, run: Run) -> Outcome {
       learner.task,
       learner.tuning,
       start.commands,
-      start.errors_for(trace),
+      start.judged_errors(trace),
       start.recents(),
     )
   }
@@ -243,6 +260,34 @@ pub fn the_best_is_scored_by_its_own_readings(
 
   _ = learner.record(:completed(first))
   learner.record(:completed(second))
+}
+
+// Nor does a reading from other commands get into that score by filling a gap in the run after it.
+pub fn a_lead_in_only_lends_its_own_readings(
+  edit learner: Learner,
+  first: [F64?],
+  second: [F64?],
+  third: [F64?],
+  at: Int,
+) -> Outcome {
+  spec start = old learner
+  spec cause = start.commands.size - start.tuning.delay + at
+
+  proved require learner.task.wraps and 0 <= at < learner.tuning.delay
+
+  claim if succeeds and result is :baseline | :improved and third[at] is none {
+    start.commands[cause] == learner.best_commands[cause] or learner.best_run_missed(at)
+  }
+
+  _ = learner.record(:completed(first))
+  spec repeated = learner.commands
+  _ = learner.record(:completed(second))
+  prove if start.commands[cause] != repeated[cause] { not learner.has_own_reading(at) }
+  prove if third.get(at) is some(none) and start.commands[cause] != learner.commands[cause] {
+    learner.judged_errors(third)[at] is none
+  }
+
+  learner.record(:completed(third))
 }
 
 // What a caller can do between two completed runs.

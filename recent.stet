@@ -7,22 +7,33 @@ pub type Recent =
   | measured(F64)
   // They all missed it, but there have been fewer than four.
   | unknown
-  // All four missed it.
+  // All four missed it, or only measured what other commands had caused.
   | lost
 
-// The history holds each completed run's errors, oldest first.
-pub fn recent_of(history: [List<F64?>], length: Size) -> List<Recent> {
-  claim identical(result, recent_in(history, length))
+// The history holds each completed run's errors, oldest first. carried_over says which readings of
+// the latest runs were caused by other commands.
+pub fn recent_of(history: [List<F64?>], carried_over: [List<Bool>], length: Size) -> List<Recent> {
+  claim result.size == length and identical(result, recent_in(history, carried_over, length))
 
-  List.filled_by(length, at => recent_at(history, at))
+  List.filled_by(length, at => recent_at(history, carried_over, at))
 }
 
-fn recent_at(history: [List<F64?>], at: Size) -> Recent {
+fn recent_at(history: [List<F64?>], carried_over: [List<Bool>], at: Size) -> Recent {
+  var latest = Recent.unknown
   for age in 1..=recent_run_count {
-    if history.get(history.size - age)?.get(at) is some(some(error)) { return :measured(error) }
+    run = history.get(history.size - age) else return latest
+    if latest is :unknown and run.get(at) is some(some(error)) { latest = :measured(error) }
+    if own_error(history, carried_over, age, at) is not none { return latest }
   }
 
-  if history.size < recent_run_count { :unknown } else { :lost }
+  :lost
+}
+
+// The error that a completed run measured, unless other commands caused it.
+pub fn own_error(history: [List<F64?>], carried_over: [List<Bool>], age: Size, at: Int) -> F64? {
+  if carried_over.get(carried_over.size - age)?.get(at) == true { return none }
+  run = try history.get(history.size - age)
+  try run.get(at)
 }
 
 pub fn with_recent_errors(errors: [F64?], recents: [Recent]) -> List<F64?> {
@@ -47,14 +58,18 @@ pub spec fn filled_from_recent(errors: [F64?], recents: [Recent]) -> [F64?] {
   })
 }
 
-pub spec fn recent_in(history: [List<F64?>], length: Int) -> [Recent] {
+pub spec fn recent_in(history: [List<F64?>], carried_over: [List<Bool>], length: Int) -> [Recent] {
   range_list(0, length).map(at => {
+    if history.size >= 4
+        and every age in 1..=4 { own_error(history, carried_over, age, at) is none } {
+      return Recent.lost
+    }
+
     latest = past_error(history, 1, at)
       else past_error(history, 2, at)
       else past_error(history, 3, at)
       else past_error(history, 4, at)
-    if latest is some(error) { return Recent.measured(error) }
-    if history.size >= 4 { Recent.lost } else { Recent.unknown }
+    if latest is some(error) { Recent.measured(error) } else { Recent.unknown }
   })
 }
 

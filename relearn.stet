@@ -15,7 +15,7 @@ import ./errors {
 }
 import ./findings { finding_of }
 import ./recent {
-  Recent, filled_from_recent, recent_in, recent_of, recent_run_count, with_recent_errors,
+  Recent, filled_from_recent, own_error, recent_in, recent_of, recent_run_count, with_recent_errors,
 }
 import ./scoring { Verdict, is_nowhere_further, judge, root_mean_square, typical_size, verdict_on }
 import ./task { is_usable }
@@ -80,6 +80,8 @@ pub type Learner {
   // If the task wraps, the commands of the last completed run. Any that aren't known are left out,
   // and count as having changed.
   last_commands: List<F64>,
+  // If the task wraps, which readings were carried over in each of the last four completed runs.
+  carried_over: List<List<Bool>> = [],
 }
   claim @task.is_valid() and @tuning.is_valid(@task.target.size)
   claim if @working_gain is some(gain) { is_usable(gain) and is_no_stronger(@tuning.gain, gain) }
@@ -186,6 +188,7 @@ pub fn Learner.record(edit self, run: Run) -> Outcome fails TraceError {
       last_error: @last_error,
       history: @history,
       last_commands: @last_commands,
+      carried_over: @carried_over,
     })
   }
 
@@ -193,16 +196,24 @@ pub fn Learner.record(edit self, run: Run) -> Outcome fails TraceError {
     identical(@last_commands, if @task.wraps { old @commands } else { old @last_commands })
   }
 
+  claim if succeeds and run is :completed(trace) and @task.wraps {
+    @carried_over.last() is some(carried)
+      and carried.size == @tuning.delay
+      and every at, is_carried in carried {
+        is_carried == (old self).is_carried_over((old self).errors_for(trace), at)
+      }
+  }
+
   claim if succeeds and run is :completed(trace) and not (old self).has_to_repeat(trace) {
-    result == (old self).outcome_of((old self).errors_for(trace))
-      and @has_scored(old self, (old self).errors_for(trace), result)
+    spec run_errors = (old self).judged_errors(trace)
+    result == (old self).outcome_of(run_errors) and @has_scored(old self, run_errors, result)
   }
 
   claim if succeeds
       and run is :completed(trace)
       and not (old self).has_to_repeat(trace)
       and result is not :worse | :retreated {
-    spec run_errors = (old self).errors_for(trace)
+    spec run_errors = (old self).judged_errors(trace)
     is_correction(@commands, @task, @tuning, old @commands, run_errors, (old self).recents())
   }
 
@@ -219,7 +230,7 @@ pub fn Learner.record(edit self, run: Run) -> Outcome fails TraceError {
   // The best sequence never gives way to a run that was nowhere closer to the target, and a run
   // that was nowhere further off never counts toward a retreat.
   claim if succeeds and run is :completed(trace) {
-    spec missed_by = (old self).errors_for(trace)
+    spec missed_by = (old self).judged_errors(trace)
     (if is_nowhere_further(old @errors_to_beat, missed_by) { result != :improved })
       and if is_nowhere_further(missed_by, old @errors_to_beat) {
         result is not :worse | :retreated
@@ -233,21 +244,43 @@ pub fn Learner.record(edit self, run: Run) -> Outcome fails TraceError {
 
   run_errors = errors_of(@task.target, measured, if @follows_abort { @tuning.delay } else { 0 })
   proof errors.a_valid_trace_has_valid_errors(@task.target, @counted_samples(measured))
-  @follows_abort = false
   @record_errors(run_errors)
 }
 
 // This never sees the trace, so a reading that was left out can't affect anything.
-fn Learner.record_errors(edit self, run_errors: [F64?]) -> Outcome {
+fn Learner.record_errors(edit self, take run_errors: List<F64?>) -> Outcome {
   proved require are_valid_errors(run_errors, @task.target.size)
 
-  recents = recent_of(@history, run_errors.size)
-  is_inconclusive = @carried_into(run_errors).has(true) or @hides_worse_run(run_errors, recents)
-  if @task.wraps { @last_commands = @commands }
+  recents = recent_of(@history, @carried_lately(), run_errors.size)
+  carried = @carried_into(run_errors)
+  is_inconclusive = carried.has(true) or @hides_worse_run(run_errors, recents)
+  judged = @with_lead_in(run_errors)
+
+  @follows_abort = false
+  if @task.wraps {
+    @last_commands = @commands
+    @carried_over.push(carried)
+    @carried_over.remove_range(0, max(0, @carried_over.size - recent_run_count))
+  }
+
   @last_error = root_mean_square(run_errors)
   @history.push(run_errors)
   @history.remove_range(0, max(0, @history.size - @tuning.report_runs))
-  if is_inconclusive { return :partial }
+  if is_inconclusive { :partial } else { @act_on(judged, recents) }
+}
+
+// Judges a run of the current commands, and then learns from it, waits or retreats.
+fn Learner.act_on(edit self, run_errors: [F64?], recents: [Recent]) -> Outcome {
+  proved require are_valid_errors(run_errors, @task.target.size) and not @history.is_empty()
+  proved require recents.size == @task.target.size
+
+  claim result == (old self).outcome_of(run_errors) and @has_scored(old self, run_errors, result)
+  claim if result is not :worse | :retreated {
+    is_correction(@commands, @task, @tuning, old @commands, run_errors, recents)
+  }
+
+  claim if is_nowhere_further(old @errors_to_beat, run_errors) { result != :improved }
+  claim if is_nowhere_further(run_errors, old @errors_to_beat) { result is not :worse | :retreated }
 
   verdict = @judge_run(run_errors)
   if (@needs_baseline and verdict != :worse)
@@ -312,7 +345,13 @@ internal spec fn Learner.errors_for(self, trace: [F64?]) -> [F64?] {
   errors_in(@task.target, @counted_samples(trace))
 }
 
-internal spec fn Learner.recents(self) -> [Recent] { recent_in(@history, @task.target.size) }
+internal spec fn Learner.judged_errors(self, trace: [F64?]) -> [F64?] {
+  @judged(@errors_for(trace))
+}
+
+internal spec fn Learner.recents(self) -> [Recent] {
+  recent_in(@history, @carried_lately(), @task.target.size)
+}
 
 // Whether a run after a retreat only passes by missing the place where a recent one went wrong. As
 // the baseline, it would keep the old score there, and the next reading would cause another
@@ -337,6 +376,8 @@ fn Learner.is_worse(self, run_errors: [F64?]) -> Bool {
 }
 
 spec fn Learner.is_held_up_by_gaps(self, run_errors: [F64?]) -> Bool {
+  opaque
+
   @needs_baseline
     and not @finds_worse(run_errors)
     and @finds_worse(filled_from_recent(run_errors, @recents()))
@@ -370,20 +411,21 @@ fn Learner.judge_run(self, run_errors: [F64?]) -> Verdict {
 fn Learner.with_row_errors(self, run_errors: [F64?]) -> List<F64?> {
   proved require run_errors.size == @task.target.size
 
-  claim identical(result, @latest_errors(run_errors))
+  claim identical(result, latest_errors(run_errors, @row_errors))
 
   if @row_errors is some(earlier) { with_gaps_filled(run_errors, earlier) } else { run_errors }
 }
 
 // A run's errors, and where it has a gap, the last that was measured in the row of worse runs.
-spec fn Learner.latest_errors(self, run_errors: [F64?]) -> [F64?] {
-  earlier = @row_errors else return run_errors
+spec fn latest_errors(run_errors: [F64?], row_errors: List<F64?>?) -> [F64?] {
+  earlier = row_errors else return run_errors
   range_list(0, min(run_errors.size, earlier.size)).map(at => run_errors[at] else earlier[at])
 }
 
 spec fn Learner.verdict_for(self, run_errors: [F64?]) -> Verdict {
   alone = verdict_on(run_errors, @best_errors, @errors_to_beat, @tuning)
-  in_row = verdict_on(@latest_errors(run_errors), @best_errors, @errors_to_beat, @tuning)
+  in_row =
+    verdict_on(latest_errors(run_errors, @row_errors), @best_errors, @errors_to_beat, @tuning)
   if alone == :worse { return :worse }
   if alone == :partial or in_row is :partial | :worse { return :partial }
   if alone == :better and in_row == :better { :better } else { :similar }
@@ -423,7 +465,9 @@ spec fn Learner.has_scored(self, before: Learner, run_errors: [F64?], outcome: O
     and identical(@best_errors, best_errors)
     and @needs_baseline == (outcome == :retreated or (outcome == :worse and before.needs_baseline))
     and @worse_runs == worse_runs
-    and (if @row_errors is some(latest) { identical(latest, before.latest_errors(run_errors)) })
+    and (if @row_errors is some(latest) {
+      identical(latest, latest_errors(run_errors, before.row_errors))
+    })
 }
 
 fn Learner.score_best(edit self, run_errors: [F64?]) {
@@ -538,8 +582,13 @@ internal spec fn Learner.has_to_beat(self, run_errors: [F64?]) -> Bool {
   identical(@best_errors, run_errors) and not @needs_baseline
 }
 
+internal spec fn Learner.best_run_missed(self, at: Int) -> Bool {
+  @best_errors.get(at) is some(none)
+}
+
 internal spec fn Learner.is_in_row_after(self, run_errors: [F64?]) -> Bool {
   (@row_errors is some(latest) and identical(latest, run_errors))
+    and (@history.last() is some(last) and is_part_of(last, run_errors))
     and not @needs_baseline
     and @finds_worse(run_errors)
 }
@@ -551,7 +600,7 @@ internal spec fn Learner.finds_worse(self, run_errors: [F64?]) -> Bool {
 internal spec fn Learner.finds_machine_changed(self, trace: [F64?]) -> Bool {
   @needs_baseline
     and not @has_to_repeat(trace)
-    and @finds_worse(@errors_for(trace))
+    and @finds_worse(@judged_errors(trace))
     and @worse_runs + 1 >= @tuning.patience
 }
 

@@ -45,6 +45,7 @@ data Snapshot {
   row_errors: List<F64?>?,
   history: List<List<F64?>>,
   last_commands: List<F64> = [],
+  carried_over: List<List<Bool>> = [],
 }
 
 Snapshot is Bytes { is_saved = true }
@@ -76,6 +77,7 @@ fn Learner.snapshot(self) -> Snapshot {
     row_errors: @row_errors,
     history: @history,
     last_commands: @last_commands,
+    carried_over: @carried_over,
   }
 }
 
@@ -178,6 +180,7 @@ fn Snapshot.into_learner(take self, take task: Task) -> Learner {
     row_errors: @row_errors,
     history: @history,
     last_commands: @last_commands,
+    carried_over: @carried_over,
     task,
   }
 }

@@ -19,9 +19,13 @@ data Model {
   row: List<Map<Int, F64>> = [],
   runs: List<Map<Int, F64>> = [],
   last_four: List<Map<Int, F64>> = [],
+  own_runs: List<Map<Int, F64>> = [],
+  lead_in: Map<Int, F64> = Map(),
 }
 
 fn Model.length(self) -> Int { @task.target.size }
+
+fn Model.has_lead_ins(self) -> Bool { @task.wraps and @tuning.delay > 0 }
 
 fn Model.counted(self, measured: [F64?]) -> List<F64?> {
   if not (@task.wraps and @was_aborted) { return measured }
@@ -39,8 +43,12 @@ fn Model.record(edit self, measured: [F64?]) -> Outcome {
   while @runs.size > @tuning.report_runs { @runs.remove(0) }
   @last_error = (errors.values().sum(error => error * error) / F64(errors.size)).sqrt()
   own = @caused_by_commands(errors)
+  is_repeat = @has_lead_ins() and @last_run == @commands
+  judged = if is_repeat and not @is_worse(errors) { latest_of([@lead_in, errors]) } else { errors }
   @last_run = @commands
-  outcome: Outcome = if own != errors or @is_held_up(errors) { :partial } else { @act_on(errors) }
+  outcome: Outcome = if own != errors or @is_held_up(errors) { :partial } else { @act_on(judged) }
+  @lead_in = if own != errors { own } else { Map() }
+  @own_runs.push(own)
   @last_four.push(errors)
   if @last_four.size > 4 { @last_four.remove(0) }
   outcome
@@ -182,7 +190,8 @@ fn Model.sample_of(self, at: Int, errors: Map<Int, F64>) -> Int? {
   if @task.locked.any(stretch => stretch.start <= at < stretch.end) { return none }
   if at + @tuning.delay >= @length() and not @task.wraps { return none }
   sample = (at + @tuning.delay) % @length()
-  if (@last_four + [errors]).count(run => not run.has(sample)) == 5 { return none }
+  earlier = if @has_lead_ins() { @own_runs.last_items(4) } else { @last_four }
+  if (earlier + [errors]).count(run => not run.has(sample)) == 5 { return none }
   if latest_of(@last_four + [errors]).get(sample) is some(error) {
     if @commands[at] >= @task.high and error * @tuning.gain > 0.0 { return none }
     if @commands[at] <= @task.low and error * @tuning.gain < 0.0 { return none }

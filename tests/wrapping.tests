@@ -1,5 +1,6 @@
 // Tasks that wrap and have a delay, so that each run begins by showing the one before.
 
+import random
 import relearn { Learner, Task, Tuning }
 import ./sessions { run_of, runs_of, tens, usual }
 
@@ -94,4 +95,51 @@ test "so does an earlier save, which doesn't say what was run last" {
   var learner = Learner.resume(version_2, daily)
   expect learner.commands == [4.0; 4] and learner.tuning == late
   expect runs_of(edit learner, [9.0, 9.0]) == [:partial, :improved]
+}
+
+type Sample = Int where 0 <= it < 6
+type Delay = Int where 1 <= it <= 3
+type GapLength = Int where 0 <= it <= 4
+
+test "a change is learned even if its sample is only measured in lead-ins" (
+  sample: Sample,
+  gap_length: GapLength,
+  phase: GapLength,
+  delay: Delay,
+) {
+  task = Task { ..daily, target: [10.0; 6], first_commands: [0.0; 6] }
+  var learner = Learner(task, Tuning { ..usual, delay, error_floor: 0.001 })
+  var machine = Machine(learner), rng = random.new(1)
+  for run in 1..=200 {
+    // The noise keeps the last commands changing, so that the lead-ins never end.
+    var measured = machine.run(learner.commands.map(command => command + 1e-6 * rng.normal()))
+    if run >= 21 {
+      measured[sample] = measured[sample].map(value => value - 5.0)
+    }
+
+    if (run + phase) % (gap_length + 1) > 0 { measured[sample] = none }
+    _ = run_of(edit learner, measured)
+  }
+
+  expect learner.commands[(sample - delay).floor_mod(6)].is_near(15.0, 0.01)
+}
+
+test "a lead-in fills the next run's gaps, but not with a reading that was carried over" {
+  var learner = Learner(daily, late)
+  _ = runs_of(edit learner, [2.0])
+  _ = run_of(edit learner, [2.0, 8.0, 8.0, 8.0])
+  _ = run_of(edit learner, [none, none, 9.0, 9.0])
+  expect learner.commands == [5.0, 4.5, 4.5, 4.0] and learner.last_error == 1.0
+}
+
+test "a command stops following its neighbors if its only readings are carried over" {
+  var learner = Learner(daily, Tuning { ..late, smoothing: 1 })
+  for (others, last) in [(1.0, 1.0), (2.0, 2.0), (3.0, 2.0)] {
+    if others > 1.0 { expect runs_of(edit learner, [8.0]) == [:partial] }
+    _ = run_of(edit learner, [none, 8.0, 8.0, 8.0])
+    expect learner.commands == [others, others, others, last]
+  }
+
+  expect runs_of(edit learner, [8.0]) == [:steady]
+  expect learner.commands == [4.0, 4.0, 4.0, 3.0]
 }
