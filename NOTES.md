@@ -49,4 +49,4 @@
 - A task that I resume with needs valid first commands everywhere, though only the locked ones are used.
 - A command that fitting moved stays moved if I later undo the edit, and forgotten errors don't come back.
 - A save whose state breaks the rules is refused as damaged even if it's also for another task. One that was altered on purpose, with a new checksum and a state that keeps the rules, is accepted.
-- Every save is of version 2, even without `max_move`, so a release that only knows version 1 refuses it as `:unknown_version(2)`.
+- Every save is of version 3, even if the task doesn't wrap, so an earlier release refuses it as `:unknown_version(3)`.

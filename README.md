@@ -133,10 +133,10 @@ Resuming fails with the first of these that applies:
 |-|-|
 | A `TaskError` | The task is invalid, as it would be for a new learner. |
 | `SaveError.damaged` | The bytes aren't a whole, undamaged save, or hold a state that breaks the package's rules. |
-| `SaveError.unknown_version(version)` | The save is intact, but this release doesn't know its format. Today's is version 2, which later releases will go on reading. A save of version 1 resumes with no `max_move`. |
+| `SaveError.unknown_version(version)` | The save is intact, but this release doesn't know its format. Today's is version 3, which later releases will go on reading. A save of version 1 resumes with no `max_move`. Versions 1 and 2 don't say which commands ran last, so a task that wraps and has a delay resumes from them with a lead-in. |
 | `SaveError.another_task` | The task's length, or whether it wraps, differs from the saved one's. |
 
-With a million samples and a full default report, a save is about 110 MB, and saving and resuming take about half a second together.
+With a million samples and a full default report, a save is about 110 MB, or 120 MB if the task wraps, and saving and resuming take about half a second together.
 
 ## Tuning
 | Setting | Default | Meaning |
@@ -208,7 +208,7 @@ That a new command isn't NaN is checked on every correction, by a panic. Tests w
 ## What's only tested
 - That the medians in the report are right, that a repeating error has the sign of the side that leads, and how often noise is called repeating.
 - Which error a refused task, tuning or trace gets, and that a state that breaks the rules is called `:damaged`.
-- The size of a save, that the same calls give the same bytes, that stored saves of versions 1 and 2 can be read, and the time and memory that resuming takes.
+- The size of a save, that the same calls give the same bytes, that stored saves of versions 1 to 3 can be read, and the time and memory that resuming takes.
 - That without `max_move`, the commands, outcomes and reports match those of the release before it, bit for bit.
 - Convergence, on simulated machines with lag, noise, gaps, wear and wrong settings. It depends on your machine and tuning, and isn't guaranteed.
 

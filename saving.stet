@@ -5,7 +5,7 @@ part of relearn
 import bytes { Bytes }
 import ./envelope { opened, sealed }
 
-const save_version: u32 = 2
+const save_version: u32 = 3
 
 pub type SaveError =
   // The bytes aren't a whole, undamaged save, or hold a state that breaks a learner's rules.
@@ -25,8 +25,8 @@ SaveError is Shown {
   }
 }
 
-// What a save holds. Later releases have to go on reading it. Version 1 differs only in that its
-// tuning has no max_move, which is read as none.
+// What a save holds. Later releases have to go on reading it. Version 2 has no last_commands or
+// carried_over, which are read as empty. Version 1 has no max_move either, which is read as none.
 //
 // Of the task, it has just what's needed to judge an edit. With the locks in it, a short save could
 // list enough long stretches to take hours to check.
@@ -89,7 +89,7 @@ pub fn Learner.resume(saved: [u8], take task: Task) -> Learner fails TaskError |
   claim if not (old task).is_valid() {
     fails TaskError
   } else if opened(saved) is some(intact) {
-    if intact.version is not 1 | 2 { fails SaveError.unknown_version(_) }
+    if intact.version is not 1 | 2 | 3 { fails SaveError.unknown_version(_) }
   } else {
     fails SaveError.damaged
   }

@@ -12,9 +12,9 @@ fn during_a_row() -> Snapshot {
 
 fn Snapshot.save(self) -> List<u8> { sealed(save_version, bytes.encode(self)) }
 
-test "a save is of version 2, so that a release without max_move doesn't call it damaged" {
+test "a save is of version 3, so that a release without lead-ins doesn't call it damaged" {
   saved = Learner(pair, plain).save()
-  expect opened(saved)?.version == 2
+  expect opened(saved)?.version == 3
 }
 
 // Users have saves like this one, so never write it again to make this test pass.
@@ -49,7 +49,7 @@ test "a save that the first release wrote can still be read" {
 }
 
 test "an intact save of an unknown version is refused as that, whatever it holds or is for" {
-  version = u32(each(0, 3, 0xffff_ffff))
+  version = u32(each(0, 4, 0xffff_ffff))
   contents = bytes.encode(during_a_row())
   saved = sealed(version, contents[..each(0, contents.size)])
   expect Learner.resume(saved, each(pair, single)) fails SaveError.unknown_version(version)

@@ -143,3 +143,12 @@ test "a command stops following its neighbors if its only readings are carried o
   expect runs_of(edit learner, [8.0]) == [:steady]
   expect learner.commands == [4.0, 4.0, 4.0, 3.0]
 }
+
+// Never write this one again either.
+const version_3: [u8] = embed "version_3.save"
+
+test "a save from the release that added lead-ins can still be read" {
+  var learner = Learner(daily, late)
+  _ = runs_of(edit learner, [2.0, 8.0])
+  expect Learner.resume(version_3, daily) == learner
+}
