@@ -1,7 +1,7 @@
 # Notes
 
 ## Open questions about the spec
-- Should going back to the best commands be gentle too? `max_move` only limits what's learned from a run. A retreat has to restore the best exactly (rule 5), and an edited task's limits and locks have to apply at once (rules 1 and 2), so both can move a command further. So can starting afresh from the best after an edit.
+- Should the very first run of a task that wraps be a lead-in too (rule 17)? The learner can't know what ran before it, and assumes the first commands, so that run is the `:baseline`. After a cold start, its score is too easy to beat, unless I record an aborted run first.
 
 ## Rules that must always hold
 1. The commands always have the length that I started with, and each is within my limits.
@@ -16,7 +16,7 @@
 10. Whatever bytes and task I give, resuming either fails or gives a learner that keeps every rule for that task. No bytes cause a panic, or take time or memory out of proportion to their size.
 11. A save that's cut short, has extra bytes or has any one byte changed is refused as damaged.
 12. Every release reads the saves of all earlier ones.
-13. With `max_move` set, learning never moves a command further than that from one run to the next, however wild the readings are, apart from the rounding of the new command.
+13. With `max_move` set, learning never moves a command further than that from one run to the next, however wild the readings are, apart from the rounding of the new command. It doesn't limit a retreat or an edited task.
 14. Without `max_move`, the commands, outcomes and reports are as they were before that setting was added, bit for bit, except where README.md's rules under "Tasks that wrap" and "Missing samples" change them.
 15. A command doesn't move by learning while its sample is missing, if its recent error holds it at a limit or the sample has been missing for five completed runs.
 16. After a retreat, gaps alone hold up learning for at most four completed runs in a row.
@@ -39,7 +39,7 @@
 - A run that has no sample in common with the best run can't displace it.
 - A `:partial` or aborted run doesn't break a row of worse runs.
 - During a row of worse runs, a run is judged again with its gaps filled by the row's latest errors. If that's worse, the run is `:partial`, and unless that's better, it isn't `:improved`. So if the place that went wrong is never measured again, learning goes on, but the best stays as it is until a retreat. No error from a row becomes a stand-in.
-- A row just after a retreat is different: the first completed run that isn't worse ends it as the `:baseline`, unless recent errors make it `:partial`.
+- A row just after a retreat is different: the first completed run that isn't worse ends it as the `:baseline`, unless it's a lead-in or recent errors make it `:partial`.
 - Retuning doesn't break a row of worse runs. If it lowers `patience` to their number or below, the next worse run uses it up.
 - Retuning with the current gain doesn't count as setting it, so a larger one that worked can still come back. 0 and -0 are the same gain.
 - Nothing is learned from a worse run, but the report includes it. A retreat doesn't clear the report.

@@ -75,7 +75,7 @@ A lead-in's other readings aren't wasted. They fill the gaps of the run that rep
 The learner assumes that the machine was already running the first commands. If it wasn't, begin with `record(:aborted)`, which leaves out the first run's first `delay` samples.
 
 ## Missing samples
-A sample's *recent error* is the latest one measured there in the four completed runs before the one that you're recording.
+A sample's *recent error* is the latest one measured there in the four completed runs before the one that you're recording. Starting afresh after an edit forgets those runs.
 
 A command whose own sample (after the delay) is missing follows its neighbors within the smoothing. But it stays as it is if:
 - it's at a limit that its recent error pushes against, by the gain that this correction uses, or
@@ -157,30 +157,49 @@ The report is a sign test: an error repeats if it's on one side of the target mo
 
 A run takes time in proportion to its length plus that of each locked stretch, whatever the smoothing. A million samples take about 0.1 s a run, and 200 MB.
 
+## Limits
+| What can happen | What you can do |
+|-|-|
+| A sensor that stays wrong walks its command to a limit, in spite of `max_move`. | Pass none for a reading that can't be true, and keep the limits safe. |
+| One wild reading in the first run can make the commands that it spoiled the best. | Pass none for it, or set `max_move`. |
+| With `max_move`, a gain that's too high can swing for good, with no retreat. | Retune to a lower gain if `last_error` stops falling and the report shows large `:noise`. |
+| A retreat can undo many runs' moves at once, whatever `max_move` is. | Lower `min_coverage` if gaps make most runs `:partial`, so that the best keeps up. |
+| A target that's edited before every run is never learned. | Edit it seldom, and only when it has moved enough to matter. |
+| A command whose sample is never measured keeps whatever four runs guessed. | Mend the sensor, or lock the command at a value that you trust. |
+| A large error that can't be corrected hides worse runs, so there's no retreat. | Give those samples a target that can be reached, or pass none for them. |
+| `max_move` can make the overshoot beside an unreachable stretch larger and longer. | Start that stretch's commands at their limit, or lock them. |
+| Passing disturbances can wear the gain away, if none has worked since you set it. | Raise `patience` above their length, or record them as aborted. Watch `tuning.gain`, and retune it. |
+| If a sensor reads wild once and then dies, the best stays behind, and one more bad run undoes all that was learned since. | Pass none for wild readings. If `worse_runs` stays above 0, call `retreat()` while there's little to lose. |
+| With smoothing, a sharp change at a sample that's missing in every other run may be only partly learned. | Retune to a smoothing of 0. |
+
 ## What's proved
-These hold for every input and every order of calls. Resuming with an edited task has its own rules, which come last, and the others apply between such edits. A gap is a sample that wasn't measured, or a reading that an aborted run left.
+These hold for every input and every order of calls. Resuming with an edited task has its own rules, which come last, and the others apply between such edits. A gap is a sample that wasn't measured, or a reading that an aborted run left. In a score or a correction, a run includes any readings that its lead-in filled in.
 
 **The commands**
 - The next commands and the best commands always have the target's length and stay within the limits. In a locked stretch, they're the first commands, bit for bit.
 - A refused trace or tuning changes nothing. A valid task, tuning or trace is never refused, unless the trace holds only what an aborted run left.
 - An aborted run changes nothing, except that if the task wraps, the next accepted trace's first `delay` samples count as gaps.
-- A correction moves each command by the gain times its shifted, smoothed error, cut to any `max_move`, and stops at the limits. A command stays as it is if it's locked, is at a limit that its own error pushes against, or is one of the last `delay` in a task that doesn't wrap.
+- A correction moves each command by the gain times its shifted, smoothed error, cut to any `max_move`, and stops at the limits. A command stays as it is if it's locked, is at a limit that its own error pushes against, is one of the last `delay` in a task that doesn't wrap, or is held by a gap.
+- While a command's sample is missing, only a retreat can move it if its recent error holds it at a limit, or the sample has been missing for five completed runs.
 - With `max_move` set, recording a run moves no command further than that, apart from rounding, unless the run causes a retreat.
 - No index or integer sum can panic.
 
 **The best run, and retreats**
 - Each run gets the outcome in the table above. It's compared with the best run by root mean square error, over the samples that both measured. NOTES.md has the rules for gaps.
 - Only an `:improved` run replaces the best commands.
+- If the task wraps, the run that sets the best's score is never scored by a reading from a command that has since changed. The first run is taken to follow a run of the first commands.
+- A lead-in, or a run that's `:partial` just after a retreat, changes neither the commands, the best, its score, the gain nor `worse_runs`.
 - A run is never `:improved` unless it was closer to the target than the best run at some sample. It's never `:worse` or `:retreated` unless it was further off at one. Where the best run had a gap, another run's error is used.
-- `patience` worse runs in a row cause a retreat, and no other run does. If they come straight after a retreat, the last is the `:baseline` instead. A `:partial` or aborted run doesn't restart the count.
+- `patience` worse runs in a row cause a retreat, and no other run does. If they come straight after a retreat, the last is the `:baseline` instead. A `:partial` or aborted run neither counts nor restarts the count.
 - Gaps can't hide a bad run: if a `:worse` run starts the count, the same readings with more gaps never restart it. This doesn't hold straight after a retreat.
+- If the five calls after a retreat and any lead-in all record completed runs, they aren't all `:partial`.
 - A retreat restores the best commands bit for bit, and halves the gain. After it, fewer than `patience` worse runs change neither the commands, the best commands, their score nor the gain.
-- If a run becomes the best, and your next `patience` calls all record runs that are worse than it, its commands are back by the last of them, whatever the gaps.
+- If a run becomes the best, and your next `patience` calls all record runs that are worse than it, its commands are back by the last of them, whatever the gaps. If the task wraps and has a delay, it can take one more.
 - Runs with a higher error than the best run never take its place, whatever the gaps. This lasts until the next `:baseline`, which gives the best commands a new score.
 
 **The gain**
 - It never changes sign by itself, and is never further from zero than you last set it, even across edits. Retuning with the current gain doesn't count as setting it.
-- If `patience` worse runs come straight after a retreat, the gain goes back to the largest that has worked since you last set it, if any has. Otherwise only a retreat or retuning changes it.
+- If `patience` worse runs come straight after a retreat and any lead-in, the gain goes back to the largest that has worked since you last set it, if any has. Otherwise only a retreat or retuning changes it.
 
 **Gaps and the report**
 - Smoothing gives a gap no weight, so it never counts as zero error. A command stays as it is if there are only gaps within its smoothing.
@@ -209,7 +228,7 @@ That a new command isn't NaN is checked on every correction, by a panic. Tests w
 - That the medians in the report are right, that a repeating error has the sign of the side that leads, and how often noise is called repeating.
 - Which error a refused task, tuning or trace gets, and that a state that breaks the rules is called `:damaged`.
 - The size of a save, that the same calls give the same bytes, that stored saves of versions 1 to 3 can be read, and the time and memory that resuming takes.
-- That without `max_move`, the commands, outcomes and reports match those of the release before it, bit for bit.
+- That without `max_move`, the commands, outcomes and reports match those of the release before it, bit for bit, except where the rules under "Tasks that wrap" and "Missing samples" change them.
 - Convergence, on simulated machines with lag, noise, gaps, wear and wrong settings. It depends on your machine and tuning, and isn't guaranteed.
 
 A plain model also checks the outcomes, the commands, `last_error`, `worse_runs` and the report, with every setting varied and retuned, and the task edited at restarts. `sh slow/readme.sh` runs both examples above in a new program, which can take over a minute.

@@ -1,4 +1,5 @@
 # Reviews
+The three bugs below, and the drift of a command that's never measured, have since been fixed. README.md gives the other points under "Limits".
 
 ## 2027-01-07, at d33ab2b
 I tried the package through callers that aren't committed: the demo's oven with gains that are right, too high and of the wrong sign, with and without `max_move`; readings of -999 once, for a few runs and for good; about 3,400 simulated machines with lag, noise and gaps, wrapping and not, each beside a twin that was saved and resumed after every run; weekly disturbances with drift; edited targets; saves cut short, and saves with each byte changed and a new checksum; pure noise in the report; and a million samples with the widest smoothing or 10,000 locked stretches. Nothing panicked or was slow, and no restart made a difference. I found one bug.
