@@ -108,12 +108,13 @@ pub fn gaps_never_clear_a_worse_run(start: Learner, bad: [F64?], later: [List<F6
     invariant identical(learner.task.target, target)
       and learner.best_commands == start.best_commands
     invariant learner.is_in_row_after(start.judged_errors(bad)) and learner.counts_every_sample()
+    invariant learner.last_run_is_part_of(start.judged_errors(bad))
 
     prove is_part_of(errors_in(target, trace), start.errors_for(bad))
     prove is_part_of(learner.judged_errors(trace), start.judged_errors(bad))
-    if learner.record(:completed(trace)) == :retreated {
-      return learner.commands == start.best_commands
-    }
+    outcome = learner.record(:completed(trace))
+    prove outcome is :partial | :worse | :retreated
+    if outcome == :retreated { return learner.commands == start.best_commands }
   }
 
   learner.worse_runs > 0 and learner.best_commands == start.best_commands

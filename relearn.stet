@@ -588,9 +588,12 @@ internal spec fn Learner.best_run_missed(self, at: Int) -> Bool {
 
 internal spec fn Learner.is_in_row_after(self, run_errors: [F64?]) -> Bool {
   (@row_errors is some(latest) and identical(latest, run_errors))
-    and (@history.last() is some(last) and is_part_of(last, run_errors))
     and not @needs_baseline
     and @finds_worse(run_errors)
+}
+
+internal spec fn Learner.last_run_is_part_of(self, run_errors: [F64?]) -> Bool {
+  @history.last() is some(latest) and is_part_of(latest, run_errors)
 }
 
 internal spec fn Learner.finds_worse(self, run_errors: [F64?]) -> Bool {
