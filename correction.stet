@@ -24,10 +24,10 @@ pub fn corrected(
   locks = task.locks()
   can_move = List.filled_by(length, at => {
     shows_in_run = task.wraps or at + tuning.delay < length
-    latest: Recent = if shifted[at] is some(error) {
-      :measured(error)
-    } else {
+    latest = if shifted[at] is none {
       recents[(at + tuning.delay) % length]
+    } else {
+      Recent { error: shifted[at] }
     }
 
     shows_in_run and not locks[at] and not is_held(task, commands[at], tuning.gain, latest)
@@ -61,7 +61,8 @@ fn shift_back(errors: [F64?], delay: Size, wraps: Bool) -> List<F64?> {
 // Whether a command is at a limit that the latest error of its own sample pushes against, or has
 // gone so long without a reading that nothing would stop it from drifting.
 fn is_held(task: Task, command: F64, gain: F64, latest: Recent) -> Bool {
-  :measured(error) = latest else return latest is :lost
+  if latest.is_lost { return true }
+  error = latest.error else return false
   step = gain * error
   (command == task.high and step > 0.0) or (command == task.low and step < 0.0)
 }
@@ -132,13 +133,10 @@ spec fn is_movable(
 ) -> Bool {
   command = commands.get(at) else return false
   if task.is_locked(at) or (not task.wraps and at + tuning.delay >= commands.size) { return false }
-  error = sample_at(errors, at + tuning.delay, task.wraps)
-    else match recents.get((at + tuning.delay) % commands.size) {
-      some(:measured(earlier)) => earlier
-      some(:lost) => return false
-      else => return true
-    }
-
+  measured = sample_at(errors, at + tuning.delay, task.wraps)
+  earlier = recents.get((at + tuning.delay) % commands.size) else return false
+  if measured is none and earlier.is_lost { return false }
+  error = (measured else earlier.error) else return true
   not (command >= task.high and tuning.gain * error > 0.0)
     and not (command <= task.low and tuning.gain * error < 0.0)
 }

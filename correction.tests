@@ -6,7 +6,7 @@ const sharp = Tuning { gain: 1.0, delay: 0, smoothing: 0 }
 const smoothed = Tuning { ..sharp, smoothing: 1 }
 
 fn first_correction(task: Task, tuning: Tuning, commands: [F64], errors: [F64?]) -> List<F64> {
-  corrected(task, tuning, commands, errors, [:unknown; 4])
+  corrected(task, tuning, commands, errors, [Recent {}; 4])
 }
 
 test "each command moves by the gain times its error" {

@@ -2,13 +2,12 @@
 
 pub const recent_run_count = 4
 
-pub type Recent =
+pub data Recent {
   // The latest error that those runs measured there.
-  | measured(F64)
-  // They all missed it, but there have been fewer than four.
-  | unknown
-  // All four missed it, or only measured what other commands had caused.
-  | lost
+  error: F64? = none,
+  // Whether all four missed it, or only measured what other commands had caused.
+  is_lost: Bool = false,
+}
 
 // The history holds each completed run's errors, oldest first. carried_over says which readings of
 // the latest runs were caused by other commands.
@@ -19,14 +18,14 @@ pub fn recent_of(history: [List<F64?>], carried_over: [List<Bool>], length: Size
 }
 
 fn recent_at(history: [List<F64?>], carried_over: [List<Bool>], at: Size) -> Recent {
-  var latest = Recent.unknown
+  var error: F64? = none
   for age in 1..=recent_run_count {
-    run = history.get(history.size - age) else return latest
-    if latest is :unknown and run.get(at) is some(some(error)) { latest = :measured(error) }
-    if own_error(history, carried_over, age, at) is not none { return latest }
+    run = history.get(history.size - age) else return Recent { error }
+    if error is none and run.get(at) is some(earlier) { error = earlier }
+    if own_error(history, carried_over, age, at) is not none { return Recent { error } }
   }
 
-  :lost
+  Recent { error, is_lost: true }
 }
 
 // The error that a completed run measured, unless other commands caused it.
@@ -41,35 +40,21 @@ pub fn with_recent_errors(errors: [F64?], recents: [Recent]) -> List<F64?> {
 
   claim identical(result, filled_from_recent(errors, recents))
 
-  List.filled_by(errors.size, at => errors[at] else recents[at].error())
-}
-
-fn Recent.error(self) -> F64? {
-  if self is :measured(error) { error } else { none }
+  List.filled_by(errors.size, at => errors[at] else recents[at].error)
 }
 
 pub spec fn filled_from_recent(errors: [F64?], recents: [Recent]) -> [F64?] {
-  range_list(0, errors.size).map(at => {
-    if errors[at] is none and recents.get(at) is some(:measured(error)) {
-      some(error)
-    } else {
-      errors[at]
-    }
-  })
+  range_list(0, min(errors.size, recents.size)).map(at => errors[at] else recents[at].error)
 }
 
 pub spec fn recent_in(history: [List<F64?>], carried_over: [List<Bool>], length: Int) -> [Recent] {
-  range_list(0, length).map(at => {
-    if history.size >= 4
-        and every age in 1..=4 { own_error(history, carried_over, age, at) is none } {
-      return Recent.lost
-    }
-
-    latest = past_error(history, 1, at)
+  range_list(0, length).map(at => Recent {
+    error: past_error(history, 1, at)
       else past_error(history, 2, at)
       else past_error(history, 3, at)
-      else past_error(history, 4, at)
-    if latest is some(error) { Recent.measured(error) } else { Recent.unknown }
+      else past_error(history, 4, at),
+    is_lost: history.size >= 4
+      and every age in 1..=4 { own_error(history, carried_over, age, at) is none },
   })
 }
 

@@ -144,6 +144,15 @@ test "a command stops following its neighbors if its only readings are carried o
   expect learner.commands == [4.0, 4.0, 4.0, 3.0]
 }
 
+test "a reading that was carried over is still a recent error, even if it's the only one" {
+  var learner = Learner(daily, Tuning { ..late, min_coverage: 1.0 })
+  _ = runs_of(edit learner, [9.0])
+  for _ in 0..3 { _ = run_of(edit learner, [none, 9.0, 9.0, 9.0]) }
+  learner.retreat()
+  expect run_of(edit learner, [2.0, 9.0, 9.0, 9.0]) == :partial
+  expect run_of(edit learner, [none, 9.0, 9.0, 9.0]) == :partial
+}
+
 // Never write this one again either.
 const version_3: [u8] = embed "version_3.save"
 
