@@ -1,52 +1,54 @@
 # Notes
 
-## Open questions about the spec
-- Should the very first run of a task that wraps be a lead-in too (rule 17)? The learner can't know what ran before it, and assumes the first commands, so that run is the `:baseline`. After a cold start, its score is too easy to beat, unless I record an aborted run first.
-
 ## Rules that must always hold
 1. The commands always have the length that I started with, and each is within my limits.
 2. A stretch that I locked never changes. After resuming, it holds the first commands of the task that I gave then.
 3. A missing sample never counts as zero error: not in a correction, not in a run's score, and not in the report.
 4. An aborted run teaches nothing. On a task that wraps, the valid readings that it leaves in the next trace never affect a command, a score or the report.
-5. When runs get worse, I get the best recorded sequence back exactly, with a lower gain.
+5. When runs get worse, I get the best recorded sequence back exactly, with a lower gain. After that, fewer than `patience` worse runs change neither my commands, my best sequence, its score nor my gain.
 6. Input that's refused changes nothing.
-7. After a retreat, fewer than `patience` worse runs change neither my commands, my best sequence, its score nor my gain.
-8. The gain never changes sign by itself, and is never further from zero than I last set it.
-9. Resumed with the same task, a learner answers every later call exactly as the saved one would, bit for bit.
-10. Whatever bytes and task I give, resuming either fails or gives a learner that keeps every rule for that task. No bytes cause a panic, or take time or memory out of proportion to their size.
-11. A save that's cut short, has extra bytes or has any one byte changed is refused as damaged.
-12. Every release reads the saves of all earlier ones.
-13. With `max_move` set, learning never moves a command further than that from one run to the next, however wild the readings are, apart from the rounding of the new command. It doesn't limit a retreat or an edited task.
-14. Without `max_move`, the commands, outcomes and reports are as they were before that setting was added, bit for bit, except where README.md's rules under "Tasks that wrap" and "Missing samples" change them.
-15. A command doesn't move by learning while its sample is missing, if its recent error holds it at a limit or the sample has been missing for five completed runs.
-16. After a retreat, gaps alone hold up learning for at most four completed runs in a row.
-17. On a task that wraps, commands never become the best on the strength of readings that other commands caused.
+7. The gain never changes sign by itself, and is never further from zero than I last set it.
+8. Resumed with the same task, a learner answers every later call exactly as the saved one would, bit for bit.
+9. Whatever bytes and task I give, resuming either fails or gives a learner that keeps every rule for that task. A save that's cut short, has extra bytes or has any one byte changed is refused as damaged. No bytes cause a panic, or take time or memory out of proportion to their size.
+10. Every release reads the saves of all earlier ones.
+11. With `max_move` set, learning never moves a command further than that from one run to the next, however wild the readings are, apart from the rounding of the new command. It doesn't limit a retreat or an edited task.
+12. A command doesn't move by learning while its sample is missing, if its recent error holds it at a limit or the sample has been missing for five completed runs.
+13. After a retreat, gaps alone hold up learning for at most four completed runs in a row.
+14. On a task that wraps, commands never become the best on the strength of readings that other commands caused. The very first run is taken to follow a run of the first commands, so it isn't a lead-in.
 
 ## Other rules
+
+### Corrections
 - Smoothing uses triangular weights, such as 1 2 3 2 1, shared among the samples that were measured.
-- Every completed run counts among the four that give recent errors, even one that was worse or came before a retreat. An aborted run doesn't.
-- A lead-in's reading from a command that has since changed can be a recent error, but counts as missing toward the five runs that stop a command.
-- A run whose first `delay` samples are all missing, as after an aborted run, is never a lead-in.
-- A lead-in fills gaps only in the next completed run, and only if that has the same commands and there's still a delay.
 - A command that's locked, or is at a limit that its own error pushes against, stays as it is, and its error isn't spread to its neighbors.
 - A move is cut to `max_move` before it's added to the command. So if `max_move` is under half the gap to the next F64, that command never moves.
 - Unless the task wraps, the last `delay` commands never change, and the first `delay` errors correct nothing.
-- After an aborted run on a task that wraps, a refused trace, `retreat()` and retuning all leave the next accepted trace's first `delay` samples missing. A trace that this leaves empty is refused as `:nothing_measured`.
+
+### Scores
+- A run is compared with the best over the samples that both have, so it can be `:improved` though its `last_error` is higher. A tie keeps the older best, as does a run that has no sample in common with it.
 - Errors that can't be corrected still count in a run's score and in the report.
-- A run is compared with the best by root mean square error, over the samples that both have. A tie keeps the older best. So a run can be `:improved` though its `last_error` is higher.
 - An error under about 1e-162 adds nothing to a score, since its square is too small for an F64.
 - Where the best run has a gap, the error that the previous best had there stands in, or else the first error that's learned from there. A run is compared both with the stand-ins and without. It's worse if either says so. To become the best, it has to be closer with them, and no further off without them.
-- A run that has no sample in common with the best run can't displace it.
-- A `:partial` or aborted run doesn't break a row of worse runs.
-- During a row of worse runs, a run is judged again with its gaps filled by the row's latest errors. If that's worse, the run is `:partial`, and unless that's better, it isn't `:improved`. So if the place that went wrong is never measured again, learning goes on, but the best stays as it is until a retreat. No error from a row becomes a stand-in.
+
+### Rows of worse runs, and the gain
+- A `:partial` run, an aborted run or retuning doesn't break a row of worse runs. If `patience` is lowered to their number or below, the next worse run uses it up.
+- During a row, a run is judged again with its gaps filled by the row's latest errors. If that's worse, the run is `:partial`, and unless that's better, it isn't `:improved`. So if the place that went wrong is never measured again, learning goes on, but the best stays as it is until a retreat. No error from a row becomes a stand-in.
 - A row just after a retreat is different: the first completed run that isn't worse ends it as the `:baseline`, unless it's a lead-in or recent errors make it `:partial`.
-- Retuning doesn't break a row of worse runs. If it lowers `patience` to their number or below, the next worse run uses it up.
 - Retuning with the current gain doesn't count as setting it, so a larger one that worked can still come back. 0 and -0 are the same gain.
-- Nothing is learned from a worse run, but the report includes it. A retreat doesn't clear the report.
+
+### Gaps and tasks that wrap
+- Every completed run counts among the four that give recent errors, and in the report, even one that was worse or came before a retreat. An aborted run doesn't.
+- A lead-in's reading from a command that has since changed can be a recent error, but counts as missing toward the five runs that stop a command.
+- A run whose first `delay` samples are all missing, as after an aborted run, is never a lead-in.
+- A lead-in fills gaps only in the next completed run, and only if that has the same commands and there's still a delay.
+- After an aborted run on a task that wraps, a refused trace, `retreat()` and retuning all leave the next accepted trace's first `delay` samples missing. A trace that this leaves empty is refused as `:nothing_measured`.
+
+### The report
 - A completed run leaves only the latest `report_runs` runs, so after that's raised, the report grows by a run at a time. After it's lowered, a save only shrinks at the next completed run, since until then raising it again brings the older runs back.
-- An error repeats if, of n measurements, one side of the target leads the other by more than 2√n, and its median isn't zero. An error of exactly zero is on neither side.
-- First commands that are outside the limits are refused, and not clamped.
-- A task that I resume with needs valid first commands everywhere, though only the locked ones are used.
+- An error of exactly zero is on neither side of the target.
+
+### Tasks and saves
+- First commands that are outside the limits are refused, and not clamped. That goes for a task that I resume with too, though only its locked ones are used.
 - A command that fitting moved stays moved if I later undo the edit, and forgotten errors don't come back.
 - A save whose state breaks the rules is refused as damaged even if it's also for another task. One that was altered on purpose, with a new checksum and a state that keeps the rules, is accepted.
 - Every save is of version 3, even if the task doesn't wrap, so an earlier release refuses it as `:unknown_version(3)`.
