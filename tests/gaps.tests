@@ -2,7 +2,7 @@
 
 import random
 import relearn { Learner, Outcome, Task, Tuning }
-import ./sessions { run_of, tens, usual }
+import ./helpers { just_retreated, record_trace, tens, usual }
 
 const smoothed = Tuning { ..usual, smoothing: 1 }
 
@@ -18,22 +18,22 @@ test "a gap at a command that's at its limit doesn't throw its neighbors" {
   for run, (outcome, beside) in [(Outcome.baseline, 11.0), (:partial, 10.5), (:improved, 10.25)] {
     var measured = learner.commands.map(command => some(command))
     if run == 1 { measured[1] = none }
-    expect run_of(edit learner, measured) == outcome
+    expect record_trace(edit learner, measured) == outcome
     expect learner.commands == [beside, 100.0, beside].map(value => sign * value)
   }
 }
 
 test "a gap with no recent error follows its neighbors away from a limit" {
   var learner = Learner(Task { ..tens, low: 0.0 }, smoothed)
-  _ = run_of(edit learner, [8.0, none, 8.0, 8.0])
+  _ = record_trace(edit learner, [8.0, none, 8.0, 8.0])
   expect learner.commands == [1.0; 4]
 }
 
 test "a recent error pushes by the gain that this correction uses" {
   var learner = Learner(Task { ..tens, high: 0.0 }, smoothed)
-  _ = run_of(edit learner, [8.0, 8.0, 8.0, 8.0])
+  _ = record_trace(edit learner, [8.0, 8.0, 8.0, 8.0])
   learner.retune(Tuning { ..smoothed, gain: -0.5 })
-  _ = run_of(edit learner, [8.0, none, 8.0, 8.0])
+  _ = record_trace(edit learner, [8.0, none, 8.0, 8.0])
   expect learner.commands == [-1.0; 4]
 }
 
@@ -48,7 +48,7 @@ test "a year of random gaps doesn't disturb the commands beside a stretch that's
       if run > 1 and rng.chance(0.05) { none } else { some(command + 0.1 * rng.normal()) }
     })
 
-    _ = run_of(edit learner, measured)
+    _ = record_trace(edit learner, measured)
     for at, command in learner.commands {
       if target[at] == 40.0 { expect command.is_near(40.0, 1.0) }
     }
@@ -58,13 +58,13 @@ test "a year of random gaps doesn't disturb the commands beside a stretch that's
 test "a command follows its neighbors through four gaps in a row, and then waits for a reading" {
   var learner = Learner(tens, Tuning { ..smoothed, report_runs: each(5, 8) })
   for (guessed, others) in [(1, 1), (2, 2), (3, 3), (4, 4), (4, 5), (4, 6)] {
-    _ = run_of(edit learner, [8.0, none, 8.0, 8.0])
+    _ = record_trace(edit learner, [8.0, none, 8.0, 8.0])
     expect learner.commands == [others, guessed, others, others].map(command => F64(command))
   }
 
-  _ = run_of(edit learner, [8.0, 8.0, 8.0, 8.0])
+  _ = record_trace(edit learner, [8.0, 8.0, 8.0, 8.0])
   expect learner.commands == [7.0, 5.0, 7.0, 7.0]
-  _ = run_of(edit learner, [8.0, none, 8.0, 8.0])
+  _ = record_trace(edit learner, [8.0, none, 8.0, 8.0])
   expect learner.commands == [8.0, 6.0, 8.0, 8.0]
 }
 
@@ -75,7 +75,7 @@ test "commands that are never measured don't drift beside a step in the target" 
   for run in 1..=2000 {
     var measured = learner.commands.map(command => some(command))
     measured[25..31].fill(none)
-    _ = run_of(edit learner, measured)
+    _ = record_trace(edit learner, measured)
     if run <= 4 { guessed = learner.commands[25..31] }
     expect learner.commands[25..31] == guessed and learner.commands.all(command => command <= 11.0)
   }
@@ -85,62 +85,53 @@ const good: List<F64?> = [9.0, 9.0, 9.0, 9.0]
 const bad: List<F64?> = [9.0, 9.0, 5.0, 9.0]
 const hiding: List<F64?> = [9.0, 9.0, none, 9.0]
 
-fn retreated_from_bad_runs() -> Learner {
-  var learner = Learner(tens, usual)
-  _ = run_of(edit learner, [2.0, 2.0, 2.0, 2.0])
-  expect [good, bad, bad].map(trace => run_of(edit learner, trace))
-    == [:improved, :worse, :retreated]
-  expect learner.commands == [4.0; 4] and learner.tuning.gain == 0.25
-  learner
-}
-
 test "after a retreat, a run that misses the place that went wrong settles nothing" {
-  var learner = retreated_from_bad_runs()
-  expect [hiding, bad, hiding].map(trace => run_of(edit learner, trace))
+  var learner = just_retreated(worse_trace: bad)
+  expect [hiding, bad, hiding].map(trace => record_trace(edit learner, trace))
     == [:partial, :worse, :partial]
   expect learner.commands == [4.0; 4] and learner.worse_runs == 1
   expect learner.last_error == 1.0 and learner.report()[0] == :repeating(1.0)
-  expect run_of(edit learner, bad) == :baseline
+  expect record_trace(edit learner, bad) == :baseline
   expect learner.tuning.gain == 0.5 and learner.commands == [4.5, 4.5, 6.5, 4.5]
 }
 
 test "the fifth such run in a row is the baseline" {
-  var learner = retreated_from_bad_runs()
+  var learner = just_retreated(worse_trace: bad)
   has_aborts = each(false, true)
   for _ in 0..4 {
-    expect run_of(edit learner, hiding) == :partial and learner.commands == [4.0; 4]
+    expect record_trace(edit learner, hiding) == :partial and learner.commands == [4.0; 4]
     if has_aborts { _ = learner.record(:aborted) }
   }
 
-  expect run_of(edit learner, hiding) == :baseline
+  expect record_trace(edit learner, hiding) == :baseline
   expect learner.commands == [4.25, 4.25, 4.0, 4.25]
 }
 
 test "so is a run that shows that the error has gone, even if it has a gap elsewhere" {
-  var learner = retreated_from_bad_runs()
-  expect [hiding, good].map(trace => run_of(edit learner, trace)) == [:partial, :baseline]
+  var learner = just_retreated(worse_trace: bad)
+  expect [hiding, good].map(trace => record_trace(edit learner, trace)) == [:partial, :baseline]
   expect learner.commands == [4.25; 4]
 
-  learner = retreated_from_bad_runs()
-  expect run_of(edit learner, [none, 9.0, 9.0, 9.0]) == :baseline
+  learner = just_retreated(worse_trace: bad)
+  expect record_trace(edit learner, [none, 9.0, 9.0, 9.0]) == :baseline
   expect learner.commands == [4.0, 4.25, 4.25, 4.25]
 }
 
 test "a retreat that the caller makes waits too, by the current tuning" {
   var learner = Learner(tens, usual)
-  expect [good, bad].map(trace => run_of(edit learner, trace)) == [:baseline, :worse]
+  expect [good, bad].map(trace => record_trace(edit learner, trace)) == [:baseline, :worse]
   learner.retreat()
-  expect run_of(edit learner, hiding) == :partial
+  expect record_trace(edit learner, hiding) == :partial
   learner.retune(Tuning { ..learner.tuning, error_floor: 3.0 })
-  expect run_of(edit learner, hiding) == :baseline
+  expect record_trace(edit learner, hiding) == :baseline
 }
 
 test "recent errors hold nothing up unless one of the recent runs was worse" {
   var learner = Learner(tens, usual)
-  _ = run_of(edit learner, good)
-  expect run_of(edit learner, [10.0, 10.0, 8.0, 10.0]) == :steady
+  _ = record_trace(edit learner, good)
+  expect record_trace(edit learner, [10.0, 10.0, 8.0, 10.0]) == :steady
   learner.retreat()
-  expect run_of(edit learner, [8.0, 10.0, none, 10.0]) == :baseline
+  expect record_trace(edit learner, [8.0, 10.0, none, 10.0]) == :baseline
 }
 
 // From run 21 on, one of six samples measures 5 less than its command. is_seen says in which runs
@@ -154,7 +145,7 @@ fn expect_to_learn_change(sample: Int, is_seen: [Bool], tuning: Tuning) {
 
     var measured = shown.map(value => some(value))
     if not is_seen[run % is_seen.size] { measured[sample] = none }
-    if run_of(edit learner, measured) == :retreated { retreats += 1 }
+    if record_trace(edit learner, measured) == :retreated { retreats += 1 }
   }
 
   expect learner.commands[sample - tuning.delay].is_near(15.0, 0.01)

@@ -1,21 +1,13 @@
 // Short sessions with restarts, whose answers were worked out by hand.
 
 import relearn { Learner, Outcome, Stretch, Task, Tuning }
-import ./sessions { runs_of, tens, usual }
-
-fn after_runs_of(levels: [F64], task: Task = tens, tuning: Tuning = usual) -> Learner {
-  var learner = Learner(task, tuning)
-  _ = runs_of(edit learner, levels)
-  learner
-}
-
-fn restarted(learner: Learner, task: Task) -> Learner { Learner.resume(learner.save(), task) }
+import ./helpers { after_levels, daily, late, record_levels, restarted, tens, usual }
 
 test "a restart before each run makes no difference" {
   levels = [2.0, 9.0, 5.0, 5.0, 2.0, 2.0]
   var learner = restarted(Learner(tens, usual), tens), outcomes = List<Outcome>()
   for level in levels {
-    outcomes += runs_of(edit learner, [level])
+    outcomes += record_levels(edit learner, [level])
     learner = restarted(learner, tens)
   }
 
@@ -23,12 +15,11 @@ test "a restart before each run makes no difference" {
   expect learner.commands == [8.0; 4] and learner.best_commands == [4.0; 4]
   expect learner.tuning.gain == 0.5 and learner.last_error == 8.0
   expect learner.report() == [:repeating(6.5); 4]
-  expect learner.save() == after_runs_of(levels).save()
+  expect learner.save() == after_levels(levels).save()
 }
 
 test "the readings that an aborted run leaves are missing after a restart, even with a new target" {
-  daily = Task { ..tens, wraps: true }
-  var learner = after_runs_of([2.0], daily, Tuning { ..usual, delay: 1 })
+  var learner = after_levels([2.0], daily, late)
   _ = learner.record(:aborted)
 
   var same = restarted(learner, daily)
@@ -43,64 +34,64 @@ test "the readings that an aborted run leaves are missing after a restart, even 
 
 test "a limit that only moves the next commands doesn't break a row of worse runs" {
   task = Task { ..tens, high: 4.25, first_commands: [1.0; 4] }
-  var learner = restarted(after_runs_of([2.0, 9.0, 5.0]), task)
+  var learner = restarted(after_levels([2.0, 9.0, 5.0]), task)
   expect learner.commands == [4.25; 4] and learner.best_commands == [4.0; 4]
   expect learner.worse_runs == 1 and learner.last_error == 5.0
-  expect runs_of(edit learner, [5.0]) == [:retreated]
+  expect record_levels(edit learner, [5.0]) == [:retreated]
   expect learner.commands == [4.0; 4] and learner.tuning.gain == 0.25
 }
 
 test "an edit that moves the best commands starts afresh from them" {
   locked: List<Stretch> = [Stretch { start: 0, end: 1 }]
   task = Task { ..tens, high: 3.0, first_commands: [1.0; 4], locked }
-  var learner = restarted(after_runs_of([2.0, 9.0, 5.0, 5.0, 2.0]), task)
+  var learner = restarted(after_levels([2.0, 9.0, 5.0, 5.0, 2.0]), task)
   expect learner.commands == [1.0, 3.0, 3.0, 3.0] and learner.best_commands == learner.commands
   expect learner.tuning == usual and learner.worse_runs == 0 and learner.last_error is none
   expect learner.report() == [:unknown; 4]
-  expect runs_of(edit learner, [12.0]) == [:baseline]
+  expect record_levels(edit learner, [12.0]) == [:baseline]
   expect learner.commands == [1.0, 2.0, 2.0, 2.0]
   learner.retreat()
   expect learner.commands == [1.0, 3.0, 3.0, 3.0] and learner.tuning.gain == 0.25
 }
 
 test "a new target brings back the gain that worked, which still counts as having worked" {
-  var learner = restarted(after_runs_of([2.0, 9.0, 5.0, 5.0]), Task { ..tens, target: [12.0; 4] })
+  var learner = restarted(after_levels([2.0, 9.0, 5.0, 5.0]), Task { ..tens, target: [12.0; 4] })
   expect learner.commands == [4.0; 4] and learner.tuning.gain == 0.5
-  expect runs_of(edit learner, [9.0]) == [:baseline]
+  expect record_levels(edit learner, [9.0]) == [:baseline]
   expect learner.commands == [5.5; 4]
-  expect runs_of(edit learner, [2.0; 4]) == [:worse, :retreated, :worse, :baseline]
+  expect record_levels(edit learner, [2.0; 4]) == [:worse, :retreated, :worse, :baseline]
   expect learner.tuning.gain == 0.5
 }
 
 test "if no gain has worked, a new target leaves the gain as it is" {
-  learner = restarted(after_runs_of([9.0, 2.0, 2.0]), Task { ..tens, target: [12.0; 4] })
+  learner = restarted(after_levels([9.0, 2.0, 2.0]), Task { ..tens, target: [12.0; 4] })
   expect learner.tuning.gain == 0.25 and learner.last_error is none
 }
 
 test "commands that are no longer locked keep their values, and can be corrected" {
   half_locked = Task { ..tens, locked: [Stretch { start: 0, end: 2 }] }
   unlocked = Task { ..tens, first_commands: [7.0; 4] }
-  var learner = restarted(after_runs_of([2.0, 9.0], half_locked), unlocked)
+  var learner = restarted(after_levels([2.0, 9.0], half_locked), unlocked)
   expect learner.commands == [0.0, 0.0, 4.5, 4.5] and learner.last_error == 1.0
-  expect runs_of(edit learner, [9.5]) == [:improved]
+  expect record_levels(edit learner, [9.5]) == [:improved]
   expect learner.commands == [0.25, 0.25, 4.75, 4.75]
 }
 
 test "changing 0 to -0 in the target or a locked command forgets nothing" {
   task = Task { ..tens, target: [0.0; 4], locked: [Stretch { start: 0, end: 1 }] }
   edited = Task { ..task, target: [-0.0; 4], first_commands: [-0.0; 4] }
-  learner = restarted(after_runs_of([-8.0], task), edited)
+  learner = restarted(after_levels([-8.0], task), edited)
   expect learner.commands == [0.0, 4.0, 4.0, 4.0] and learner.last_error == 8.0
   expect learner.commands[0].bits() == (-0.0).bits()
   expect learner.best_commands[0].bits() == (-0.0).bits()
 }
 
 test "a save doesn't grow with runs that the report no longer covers" {
-  expect after_runs_of([9.0; 300]).save().size == after_runs_of([9.0; 8]).save().size
+  expect after_levels([9.0; 300]).save().size == after_levels([9.0; 8]).save().size
 }
 
 test "lowering report_runs can be undone after a restart, until the next run" {
-  var learner = after_runs_of([11.0, 11.0, 11.0, 9.0, 9.0, 9.0, 9.0, 9.0])
+  var learner = after_levels([11.0, 11.0, 11.0, 9.0, 9.0, 9.0, 9.0, 9.0])
   learner.retune(Tuning { ..usual, report_runs: 5 })
   learner = restarted(learner, tens)
   expect learner.report() == [:repeating(1.0); 4]
@@ -110,7 +101,7 @@ test "lowering report_runs can be undone after a restart, until the next run" {
 
 const five_samples = Task { ..tens, target: [10.0; 5], first_commands: [0.0; 5] }
 
-fn whole_save() -> List<u8> { after_runs_of([2.0, 9.0, 5.0, 5.0, 2.0, 2.0]).save() }
+fn whole_save() -> List<u8> { after_levels([2.0, 9.0, 5.0, 5.0, 2.0, 2.0]).save() }
 
 test "a save that's cut short or has a byte added or changed is damaged, whatever it's for" {
   saved = whole_save()
@@ -132,7 +123,6 @@ test "a save that's cut short or has a byte added or changed is damaged, whateve
 }
 
 test "a whole save is refused if the task has another length, or wraps differently" {
-  daily = Task { ..tens, wraps: true }
   expect Learner.resume(whole_save(), each(five_samples, daily)) fails :another_task
   expect restarted(Learner(each(five_samples, daily), usual), tens) fails :another_task
 }
@@ -149,6 +139,6 @@ test "an invalid task gets its own error, whatever the bytes" {
 const version_2: [u8] = embed "version_2.save"
 
 test "a save from the release that added max_move can still be read" {
-  learner = after_runs_of([2.0, 9.0, 5.0], tens, Tuning { ..usual, max_move: 0.75 })
+  learner = after_levels([2.0, 9.0, 5.0], tens, Tuning { ..usual, max_move: 0.75 })
   expect Learner.resume(version_2, tens) == learner
 }

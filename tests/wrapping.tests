@@ -2,11 +2,9 @@
 
 import random
 import relearn { Learner, Task, Tuning }
-import ./sessions { run_of, runs_of, tens, usual }
+import ./helpers { daily, late, record_levels, record_trace, usual }
 
-const daily = Task { ..tens, wraps: true }
 const hourly = Task { ..daily, target: [10.0; 24], first_commands: [0.0; 24] }
-const late = Tuning { ..usual, delay: 1 }
 
 // Each sample measures the command that came `delay` before it, times that command's response.
 type Machine { responses: List<F64>, pending: List<F64> }
@@ -39,7 +37,7 @@ test "with a high gain, the best commands stay good, and learning settles" {
       expect learner.commands.all(command => command.is_near(10.0, tolerance))
     }
 
-    _ = run_of(edit learner, machine.run(learner.commands))
+    _ = record_trace(edit learner, machine.run(learner.commands))
     expect learner.best_commands.all(command => 0.0 <= command <= 20.0)
   }
 }
@@ -52,7 +50,7 @@ test "so they do if the gain is only too high for the last command" {
       if run >= 200 { expect learner.commands[at].is_near(wanted, 0.01) }
     }
 
-    _ = run_of(edit learner, machine.run(learner.commands))
+    _ = record_trace(edit learner, machine.run(learner.commands))
     expect 0.0 <= learner.best_commands[3] <= 5.0
   }
 }
@@ -60,31 +58,31 @@ test "so they do if the gain is only too high for the last command" {
 test "new commands are run twice, and the lead-in only counts in the report and the last error" {
   var learner = Learner(daily, late)
   level = each(9.5, -999.0)
-  expect runs_of(edit learner, [2.0, level]) == [:baseline, :partial]
+  expect record_levels(edit learner, [2.0, level]) == [:baseline, :partial]
   expect learner.commands == [4.0; 4] and learner.best_commands == [0.0; 4]
   expect learner.last_error == 10.0 - level and learner.worse_runs == 0
-  expect runs_of(edit learner, [9.0, 9.0, 9.0]) == [:improved, :partial, :steady]
+  expect record_levels(edit learner, [9.0, 9.0, 9.0]) == [:improved, :partial, :steady]
   expect learner.commands == [5.0; 4] and learner.report() == [:repeating(1.0); 4]
 }
 
 test "what the abandoned commands leave after a retreat isn't taken for a changed machine" {
   var learner = Learner(daily, Tuning { ..late, patience: 1 })
-  expect runs_of(edit learner, [2.0, 9.0, 9.0, 5.0, 5.0]).last() == :retreated
-  expect run_of(edit learner, [5.0, 9.0, 9.0, 9.0]) == :partial
-  expect runs_of(edit learner, [9.0]) == [:baseline] and learner.tuning.gain == 0.25
+  expect record_levels(edit learner, [2.0, 9.0, 9.0, 5.0, 5.0]).last() == :retreated
+  expect record_trace(edit learner, [5.0, 9.0, 9.0, 9.0]) == :partial
+  expect record_levels(edit learner, [9.0]) == [:baseline] and learner.tuning.gain == 0.25
 }
 
 test "there's no lead-in if the last commands haven't changed" {
   var learner = Learner(daily, late)
-  expect run_of(edit learner, [10.0, 2.0, 2.0, 2.0]) == :baseline
-  expect run_of(edit learner, [10.0, 9.0, 9.0, 9.0]) == :improved
+  expect record_trace(edit learner, [10.0, 2.0, 2.0, 2.0]) == :baseline
+  expect record_trace(edit learner, [10.0, 9.0, 9.0, 9.0]) == :improved
 }
 
 test "starting afresh after an edit needs a lead-in too" {
   var learner = Learner(daily, late)
-  _ = runs_of(edit learner, [2.0, 4.0])
+  _ = record_levels(edit learner, [2.0, 4.0])
   learner = Learner.resume(learner.save(), Task { ..daily, target: [12.0; 4] })
-  expect runs_of(edit learner, [4.0, 0.0]) == [:partial, :baseline]
+  expect record_levels(edit learner, [4.0, 0.0]) == [:partial, :baseline]
   expect learner.commands == [6.0; 4]
 }
 
@@ -94,7 +92,7 @@ const version_2: [u8] = embed "wrapping_version_2.save"
 test "so does an earlier save, which doesn't say what was run last" {
   var learner = Learner.resume(version_2, daily)
   expect learner.commands == [4.0; 4] and learner.tuning == late
-  expect runs_of(edit learner, [9.0, 9.0]) == [:partial, :improved]
+  expect record_levels(edit learner, [9.0, 9.0]) == [:partial, :improved]
 }
 
 type Sample = Int where 0 <= it < 6
@@ -118,7 +116,7 @@ test "a change is learned even if its sample is only measured in lead-ins" (
     }
 
     if (run + phase) % (gap_length + 1) > 0 { measured[sample] = none }
-    _ = run_of(edit learner, measured)
+    _ = record_trace(edit learner, measured)
   }
 
   expect learner.commands[(sample - delay).floor_mod(6)].is_near(15.0, 0.01)
@@ -126,31 +124,31 @@ test "a change is learned even if its sample is only measured in lead-ins" (
 
 test "a lead-in fills the next run's gaps, but not with a reading that was carried over" {
   var learner = Learner(daily, late)
-  _ = runs_of(edit learner, [2.0])
-  _ = run_of(edit learner, [2.0, 8.0, 8.0, 8.0])
-  _ = run_of(edit learner, [none, none, 9.0, 9.0])
+  _ = record_levels(edit learner, [2.0])
+  _ = record_trace(edit learner, [2.0, 8.0, 8.0, 8.0])
+  _ = record_trace(edit learner, [none, none, 9.0, 9.0])
   expect learner.commands == [5.0, 4.5, 4.5, 4.0] and learner.last_error == 1.0
 }
 
 test "a command stops following its neighbors if its only readings are carried over" {
   var learner = Learner(daily, Tuning { ..late, smoothing: 1 })
   for (others, last) in [(1.0, 1.0), (2.0, 2.0), (3.0, 2.0)] {
-    if others > 1.0 { expect runs_of(edit learner, [8.0]) == [:partial] }
-    _ = run_of(edit learner, [none, 8.0, 8.0, 8.0])
+    if others > 1.0 { expect record_levels(edit learner, [8.0]) == [:partial] }
+    _ = record_trace(edit learner, [none, 8.0, 8.0, 8.0])
     expect learner.commands == [others, others, others, last]
   }
 
-  expect runs_of(edit learner, [8.0]) == [:steady]
+  expect record_levels(edit learner, [8.0]) == [:steady]
   expect learner.commands == [4.0, 4.0, 4.0, 3.0]
 }
 
 test "a reading that was carried over is still a recent error, even if it's the only one" {
   var learner = Learner(daily, Tuning { ..late, min_coverage: 1.0 })
-  _ = runs_of(edit learner, [9.0])
-  for _ in 0..3 { _ = run_of(edit learner, [none, 9.0, 9.0, 9.0]) }
+  _ = record_levels(edit learner, [9.0])
+  for _ in 0..3 { _ = record_trace(edit learner, [none, 9.0, 9.0, 9.0]) }
   learner.retreat()
-  expect run_of(edit learner, [2.0, 9.0, 9.0, 9.0]) == :partial
-  expect run_of(edit learner, [none, 9.0, 9.0, 9.0]) == :partial
+  expect record_trace(edit learner, [2.0, 9.0, 9.0, 9.0]) == :partial
+  expect record_trace(edit learner, [none, 9.0, 9.0, 9.0]) == :partial
 }
 
 // Never write this one again either.
@@ -158,6 +156,6 @@ const version_3: [u8] = embed "version_3.save"
 
 test "a save from the release that added lead-ins can still be read" {
   var learner = Learner(daily, late)
-  _ = runs_of(edit learner, [2.0, 8.0])
+  _ = record_levels(edit learner, [2.0, 8.0])
   expect Learner.resume(version_3, daily) == learner
 }
