@@ -1,8 +1,68 @@
-// Sessions in which the runs before a gap decide what it does.
+// Runs with missing samples.
 
 import random
 import relearn { Learner, Outcome, Task, Tuning }
-import ./helpers { just_retreated, record_trace, tens, usual }
+import ./helpers {
+  five_samples, just_retreated, record_off_by, record_trace, record_with_errors, tens, usual,
+}
+
+// Gaps in the best run
+
+test "a place that the best run missed is still watched" {
+  var learner = Learner(five_samples, usual)
+  _ = record_off_by(edit learner, 2.0)
+  expect record_with_errors(edit learner, [1.0, 1.0, none, 1.0, 1.0]) == :improved
+  expect record_with_errors(edit learner, [0.5, 0.5, 9.0, 0.5, 0.5]) == :worse
+}
+
+test "a place that the first run missed is watched once it has been measured" {
+  var learner = Learner(five_samples, usual)
+  _ = record_with_errors(edit learner, [1.0, none, none, none, none])
+  expect record_with_errors(edit learner, [none, 1.0, 1.0, 1.0, 1.0]) == :partial
+  expect record_with_errors(edit learner, [none, 9.0, 9.0, 9.0, 9.0]) == :worse
+}
+
+test "a gap in the best run doesn't let a far worse run displace it" {
+  var learner = Learner(five_samples, usual)
+  _ = record_off_by(edit learner, 100.0)
+  best = learner.commands
+  expect record_with_errors(edit learner, [1.0, 1.0, none, 1.0, 1.0]) == :improved
+  expect record_off_by(edit learner, 20.0) == :worse
+  expect record_off_by(edit learner, 20.0) == :retreated
+  expect learner.commands == best
+}
+
+test "a gap in the first run doesn't let a slightly worse run displace it" {
+  var learner = Learner(five_samples, usual)
+  _ = record_with_errors(edit learner, [8.0, 8.0, none, 8.0, 8.0])
+  expect record_with_errors(edit learner, [8.0, 8.0, 50.0, 8.0, 8.0]) == :steady
+  expect record_off_by(edit learner, 9.0) == :steady
+  expect learner.best_commands == [0.0; 5]
+}
+
+// Gaps during a row of worse runs
+
+test "commands that were worse don't become the best by missing the place where they went wrong" {
+  var learner = Learner(five_samples, usual)
+  _ = record_off_by(edit learner, 2.0)
+  expect record_with_errors(edit learner, [1.0, 1.0, 50.0, 1.0, 1.0]) == :worse
+  elsewhere = each(1.0, 2.0)
+  expect record_with_errors(edit learner, [elsewhere, elsewhere, none, elsewhere, elsewhere])
+    == :partial
+  expect record_with_errors(edit learner, [0.5, 0.5, none, 0.5, 0.5]) == :partial
+  expect record_with_errors(edit learner, [0.2, 0.2, 50.0, 0.2, 0.2]) == :retreated
+  expect learner.commands == [0.0; 5]
+}
+
+test "a gap after a passing disturbance causes no retreat, and the row ends once it's measured" {
+  var learner = Learner(five_samples, usual)
+  expect [2.0, 50.0].map(error => record_off_by(edit learner, error)) == [:baseline, :worse]
+  expect record_with_errors(edit learner, [1.0, 1.0, none, 1.0, 1.0]) == :partial
+  expect record_with_errors(edit learner, [none, 0.5, 0.5, 0.5, 0.5]) == :improved
+  expect learner.worse_runs == 0 and learner.tuning.gain == 0.5
+}
+
+// Commands whose samples are missing
 
 const smoothed = Tuning { ..usual, smoothing: 1 }
 
@@ -81,6 +141,8 @@ test "commands that are never measured don't drift beside a step in the target" 
   }
 }
 
+// Gaps just after a retreat
+
 const good: List<F64?> = [9.0, 9.0, 9.0, 9.0]
 const bad: List<F64?> = [9.0, 9.0, 5.0, 9.0]
 const hiding: List<F64?> = [9.0, 9.0, none, 9.0]
@@ -95,7 +157,7 @@ test "after a retreat, a run that misses the place that went wrong settles nothi
   expect learner.tuning.gain == 0.5 and learner.commands == [4.5, 4.5, 6.5, 4.5]
 }
 
-test "the fifth such run in a row is the baseline" {
+test "after a retreat, the fifth run in a row to miss what went wrong is the baseline" {
   var learner = just_retreated(worse_trace: bad)
   has_aborts = each(false, true)
   for _ in 0..4 {
@@ -107,7 +169,21 @@ test "the fifth such run in a row is the baseline" {
   expect learner.commands == [4.25, 4.25, 4.0, 4.25]
 }
 
-test "so is a run that shows that the error has gone, even if it has a gap elsewhere" {
+test "after a retreat, the fifth run that isn't worse is the baseline, whatever its gaps" {
+  var learner = just_retreated()
+  if each(false, true) {
+    expect learner.record(:completed([9.0, 9.0, 9.0, 2.0])) == :worse
+  }
+
+  for _ in 0..4 {
+    expect learner.record(:completed([9.0, none, none, none])) == :partial
+  }
+
+  expect learner.record(:completed([9.0, none, none, none])) == :baseline
+  expect learner.commands == [4.25, 4.0, 4.0, 4.0] and learner.worse_runs == 0
+}
+
+test "after a retreat, a run that shows that the error has gone is the baseline, gaps or not" {
   var learner = just_retreated(worse_trace: bad)
   expect [hiding, good].map(trace => record_trace(edit learner, trace)) == [:partial, :baseline]
   expect learner.commands == [4.25; 4]
@@ -133,6 +209,8 @@ test "recent errors hold nothing up unless one of the recent runs was worse" {
   learner.retreat()
   expect record_trace(edit learner, [8.0, 10.0, none, 10.0]) == :baseline
 }
+
+// Gaps that follow a pattern
 
 // From run 21 on, one of six samples measures 5 less than its command. is_seen says in which runs
 // that sample is measured, and repeats.

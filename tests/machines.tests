@@ -3,6 +3,7 @@
 import math { tau }
 import random
 import relearn { Learner, Outcome, Stretch, Task, Tuning }
+import ./helpers { daily_curve }
 
 const length = 200
 
@@ -145,52 +146,8 @@ test "the report picks out the stretch that learning can't mend" {
   expect report.count(finding => finding is :noise(size) and size < 0.06) >= 165
 }
 
-fn daily_task() -> Task {
-  target = List.filled_by(24, hour => 2.0 + (tau * F64(hour) / 24.0).cos())
-  Task { target, first_commands: List.filled(24, 0.0), low: 0.0, high: 9.0, wraps: true }
-}
-
-// This machine is two hours late, so a day starts with the last of yesterday's commands.
-fn run_day(yesterday: [F64], today: [F64]) -> List<F64?> {
-  (yesterday[22..] + today[..22]).map(command => some(command))
-}
-
-test "a daily curve is learned across midnight" {
-  target = daily_task().target
-  smoothing = each(0, 1)
-  var learner = Learner(daily_task(), Tuning { gain: 0.4, delay: 2, smoothing })
-  var yesterday = learner.commands
-  for _ in 0..40 {
-    measured = run_day(yesterday, learner.commands)
-    yesterday = learner.commands
-    _ = learner.record(:completed(measured))
-  }
-
-  // Smoothing hides a ripple from one hour to the next, so that's all that may be left.
-  miss = List.filled_by(24, hour => target[hour] - yesterday[(hour + 22) % 24])
-  for hour in 0..24 {
-    expect (miss[(hour + 23) % 24] + 2.0 * miss[hour] + miss[(hour + 1) % 24]).abs() / 4.0 < 0.001
-  }
-
-  if smoothing == 0 { expect learner.last_error is some(error) and error < 0.001 }
-}
-
-test "if each day's commands are run twice, the best daily curve never gets worse" {
-  task = Task { ..daily_task(), low: -9.0 }
-  var learner = Learner(task, Tuning { gain: each(0.5, 0.9, 1.5, -0.5), delay: 2, smoothing: 0 })
-  var best_miss = F64.infinity()
-  for _ in 0..30 {
-    _ = learner.record(:completed(run_day(learner.commands, learner.commands)))
-    miss = List
-      .filled_by(24, hour => task.target[(hour + 2) % 24] - learner.best_commands[hour])
-      .sum(error => error * error)
-    expect miss <= best_miss
-    best_miss = miss
-  }
-}
-
 test "an error floor keeps a year of noise from wearing the gain away" {
-  var learner = Learner(daily_task(), Tuning { gain: 0.5, delay: 0, error_floor: 0.02 })
+  var learner = Learner(daily_curve(), Tuning { gain: 0.5, delay: 0, error_floor: 0.02 })
   var rng = random.new(1)
   for _ in 0..365 {
     measured = learner.commands.map(command => some(command + 0.01 * rng.normal()))

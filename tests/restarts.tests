@@ -1,7 +1,7 @@
 // Short sessions with restarts, whose answers were worked out by hand.
 
 import relearn { Learner, Outcome, Stretch, Task, Tuning }
-import ./helpers { after_levels, daily, late, record_levels, restarted, tens, usual }
+import ./helpers { after_levels, daily, five_samples, record_levels, restarted, tens, usual }
 
 test "a restart before each run makes no difference" {
   levels = [2.0, 9.0, 5.0, 5.0, 2.0, 2.0]
@@ -16,20 +16,6 @@ test "a restart before each run makes no difference" {
   expect learner.tuning.gain == 0.5 and learner.last_error == 8.0
   expect learner.report() == [:repeating(6.5); 4]
   expect learner.save() == after_levels(levels).save()
-}
-
-test "the readings that an aborted run leaves are missing after a restart, even with a new target" {
-  var learner = after_levels([2.0], daily, late)
-  _ = learner.record(:aborted)
-
-  var same = restarted(learner, daily)
-  expect same.record(:completed([0.0, 9.0, 9.0, 9.0])) == :partial
-  expect same.commands == [4.5, 4.5, 4.5, 4.0]
-
-  var edited = restarted(learner, Task { ..daily, target: [12.0; 4] })
-  expect edited.commands == [0.0; 4]
-  expect edited.record(:completed([0.0, 9.0, 9.0, 9.0])) == :baseline
-  expect edited.commands == [1.5, 1.5, 1.5, 0.0] and edited.last_error == 3.0
 }
 
 test "a limit that only moves the next commands doesn't break a row of worse runs" {
@@ -98,8 +84,6 @@ test "lowering report_runs can be undone after a restart, until the next run" {
   learner.retune(usual)
   expect learner.report() == [:noise(1.0); 4]
 }
-
-const five_samples = Task { ..tens, target: [10.0; 5], first_commands: [0.0; 5] }
 
 fn whole_save() -> List<u8> { after_levels([2.0, 9.0, 5.0, 5.0, 2.0, 2.0]).save() }
 
