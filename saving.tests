@@ -1,27 +1,17 @@
-// These tests forge saves, so that the checksum can't be what refuses them.
-
-const pair = Task { target: [10.0, 10.0], first_commands: [0.0, 0.0], low: -100.0, high: 100.0 }
-const single = Task { ..pair, target: [10.0], first_commands: [0.0] }
-const plain = Tuning { gain: 0.5, delay: 0, smoothing: 0 }
-
-fn during_a_row() -> Snapshot {
-  var learner = Learner(pair, plain)
-  for reading in [2.0, 9.0, 5.0] { _ = learner.record(:completed([reading, reading])) }
-  learner.snapshot()
-}
-
-fn Snapshot.save(self) -> List<u8> { sealed(save_version, bytes.encode(self)) }
+import ./tests/helpers { after_levels, daily, late, record_levels, tens, usual }
 
 test "a save is of version 3, so that a release without lead-ins doesn't call it damaged" {
-  saved = Learner(pair, plain).save()
+  saved = Learner(tens, usual).save()
   expect opened(saved)?.version == 3
 }
 
-// Users have saves like this one, so never write it again to make this test pass.
+// Users have saves like these, so never write one again to make a test pass.
 const version_1: [u8] = embed "tests/version_1.save"
+const version_2: [u8] = embed "tests/version_2.save"
+const wrapping_version_2: [u8] = embed "tests/wrapping_version_2.save"
+const version_3: [u8] = embed "tests/version_3.save"
 
 test "a save that the first release wrote can still be read" {
-  daily = Task { ..pair, target: [10.0; 4], first_commands: [0.0; 4], wraps: true }
   expect Learner.resume(version_1, daily).snapshot() == Snapshot {
     target: daily.target,
     wraps: true,
@@ -48,6 +38,37 @@ test "a save that the first release wrote can still be read" {
   }
 }
 
+test "a save from the release that added max_move can still be read" {
+  learner = after_levels([2.0, 9.0, 5.0], tens, Tuning { ..usual, max_move: 0.75 })
+  expect Learner.resume(version_2, tens) == learner
+}
+
+// The release before lead-ins wrote this save after a run of 2.
+test "a save that doesn't say what was run last resumes with a lead-in" {
+  var learner = Learner.resume(wrapping_version_2, daily)
+  expect learner.commands == [4.0; 4] and learner.tuning == late
+  expect record_levels(edit learner, [9.0, 9.0]) == [:partial, :improved]
+}
+
+test "a save from the release that added lead-ins can still be read" {
+  var learner = Learner(daily, late)
+  _ = record_levels(edit learner, [2.0, 8.0])
+  expect Learner.resume(version_3, daily) == learner
+}
+
+// The rest of these tests forge saves, so that the checksum can't be what refuses them.
+
+const pair = Task { target: [10.0, 10.0], first_commands: [0.0, 0.0], low: -100.0, high: 100.0 }
+const single = Task { ..pair, target: [10.0], first_commands: [0.0] }
+
+fn during_a_row() -> Snapshot {
+  var learner = Learner(pair, usual)
+  for reading in [2.0, 9.0, 5.0] { _ = learner.record(:completed([reading, reading])) }
+  learner.snapshot()
+}
+
+fn Snapshot.save(self) -> List<u8> { sealed(save_version, bytes.encode(self)) }
+
 test "an intact save of an unknown version is refused as that, whatever it holds or is for" {
   version = u32(each(0, 4, 0xffff_ffff))
   contents = bytes.encode(during_a_row())
@@ -62,9 +83,9 @@ test "an intact save whose state breaks a rule is damaged, even if it's for anot
 
   bad = each(
     Snapshot { ..good, target: [] },
-    Snapshot { ..good, tuning: Tuning { ..plain, delay: 2 } },
-    Snapshot { ..good, tuning: Tuning { ..plain, smoothing: 1 << 40 } },
-    Snapshot { ..good, tuning: Tuning { ..plain, max_move: 0.0 } },
+    Snapshot { ..good, tuning: Tuning { ..usual, delay: 2 } },
+    Snapshot { ..good, tuning: Tuning { ..usual, smoothing: 1 << 40 } },
+    Snapshot { ..good, tuning: Tuning { ..usual, max_move: 0.0 } },
     Snapshot { ..good, commands: [4.5] },
     Snapshot { ..good, best_commands: [4.0; 3] },
     Snapshot { ..good, worse_runs: -1 },
@@ -88,13 +109,13 @@ test "an intact save whose state breaks a rule is damaged, even if it's for anot
   expect Learner.resume(bad.save(), each(pair, single)) fails :damaged
 }
 
-test "so is one that holds a number that can't be worked with" {
+test "an intact save that holds a number that can't be worked with is damaged" {
   good = during_a_row()
   number = each(F64.nan(), F64.infinity(), 2.1e100, -2.1e100)
   bad = each(
     Snapshot { ..good, target: [10.0, number] },
-    Snapshot { ..good, tuning: Tuning { ..plain, gain: number }, working_gain: none },
-    Snapshot { ..good, tuning: Tuning { ..plain, max_move: number } },
+    Snapshot { ..good, tuning: Tuning { ..usual, gain: number }, working_gain: none },
+    Snapshot { ..good, tuning: Tuning { ..usual, max_move: number } },
     Snapshot { ..good, commands: [4.5, number] },
     Snapshot { ..good, best_commands: [4.0, number] },
     Snapshot { ..good, working_gain: number },
@@ -140,4 +161,4 @@ test "a save that's altered and sealed again is refused, or gives a learner that
   }
 }
 
-expect "{SaveError.unknown_version(2)}" == "this release can't read a save of version 2"
+expect "{SaveError.unknown_version(4)}" == "this release can't read a save of version 4"

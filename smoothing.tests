@@ -35,7 +35,7 @@ fn plain_mean(samples: [F64?], center: Int, radius: Int, wraps: Bool) -> F64? {
 type Radius = Int where 0 <= it <= 12
 
 // Sums of whole numbers don't round, so the two have to agree exactly.
-test "it matches a plain mean" (first: i16?, rest: List<i16?>, radius: Radius, wraps: Bool) {
+test "smoothing matches a plain mean" (first: i16?, rest: List<i16?>, radius: Radius, wraps: Bool) {
   var samples: List<F64?> = [first.map(n => F64(n))]
   for sample in rest { samples.push(sample.map(n => F64(n))) }
   expected = List.filled_by(samples.size, at => plain_mean(samples, at, radius, wraps))

@@ -193,7 +193,7 @@ test "after a retreat, a run that shows that the error has gone is the baseline,
   expect learner.commands == [4.0, 4.25, 4.25, 4.25]
 }
 
-test "a retreat that the caller makes waits too, by the current tuning" {
+test "after a retreat that the caller makes, gaps hold up the baseline, by the current tuning" {
   var learner = Learner(tens, usual)
   expect [good, bad].map(trace => record_trace(edit learner, trace)) == [:baseline, :worse]
   learner.retreat()

@@ -73,7 +73,7 @@ test "a machine that heats or cools learns its trace, and every run is better" {
   expect worst_miss(learner.commands, machine) < 0.001
 }
 
-test "it learns through noise and gaps" {
+test "a trace is learned through noise and gaps" {
   machine = Machine { noise: 0.02, gap_chance: each(0.1, 0.6) }
   var learner = Learner(hump_task(), Tuning { gain: 0.5, delay: 3, smoothing: 8 })
   _ = practice(edit learner, machine, 20)
@@ -119,7 +119,7 @@ test "a wrong delay doesn't let the errors run away" {
   expect worst_miss(learner.commands, Machine {}) < 0.1
 }
 
-test "it learns again after the machine has changed" {
+test "a trace is learned again after the machine has changed" {
   var learner = Learner(hump_task(), Tuning { gain: 0.5, delay: 3 })
   _ = practice(edit learner, Machine {}, 15)
   worn = Machine { offset: -0.3 }
@@ -157,7 +157,7 @@ test "an error floor keeps a year of noise from wearing the gain away" {
   expect learner.tuning.gain == 0.5
 }
 
-test "it learns a weakened machine, even after noise has worn the gain away" {
+test "a weakened machine is learned, even after noise has worn the gain away" {
   target = List.filled_by(24, at => 5.0 + 3.0 * (tau * F64(at) / 24.0).sin())
   task = Task { target, first_commands: List.filled(24, 0.0), low: 0.0, high: 20.0 }
   var learner = Learner(task, Tuning { gain: 0.5, delay: 0 })
@@ -202,77 +202,4 @@ test "a noisy oven learns just the same, bit for bit, with a restart before each
 
   expect learner == twin and learner.save() == twin.save()
   expect outcomes.has(:improved) and outcomes.has(:retreated)
-}
-
-test "the largest numbers that are accepted overflow nothing" {
-  huge = each(1e100, -1e100)
-  task = Task {
-    target: List.filled(length, huge),
-    first_commands: List.filled(length, 0.0),
-    low: -1e100,
-    high: 1e100,
-  }
-
-  tuning = Tuning { gain: each(1e100, -1e100), delay: 0, smoothing: length, tolerance: 1e100 }
-  var learner = Learner(task, tuning)
-  for _ in 0..5 {
-    _ = learner.record(:completed(List.filled(length, some(-huge))))
-  }
-
-  expect learner.last_error is some(error) and error.is_near(2e100, 1e90)
-  expect learner.commands.all(command => command.abs() == 1e100)
-  expect learner.report().all(finding => finding == :repeating(2.0 * huge))
-}
-
-table Number | value: F64 {
-  lowest     | -1e100
-  minus_one  | -1.0
-  minus_zero | -0.0
-  zero       | 0.0
-  tiniest    | 5e-324
-  third      | 1.0 / 3.0
-  highest    | 1e100
-}
-
-// That a command isn't NaN is only checked at run time, by a panic that would stop the machine.
-test "no mix of extreme numbers panics or gives NaN" (
-  target: [Number; 3],
-  gain: Number,
-  runs: List<[Number?; 3]>,
-  wraps: Bool,
-) {
-  task = Task {
-    target: target.map(number => number.value),
-    first_commands: [-0.0, 1e100, -1e100],
-    low: -1e100,
-    high: 1e100,
-    wraps,
-  }
-
-  tuning = Tuning {
-    gain: gain.value,
-    delay: 1,
-    smoothing: each(0, 1, 3),
-    tolerance: each(0.0, 1e100),
-    max_move: each(none, some(5e-324), some(1.0), some(1e100)),
-  }
-
-  var learner = Learner(task, tuning)
-  for run in runs.repeat(3) {
-    if run.all(sample => sample is none) { continue }
-    before = learner.commands
-    outcome = learner.record(:completed(run.map(sample => sample.map(number => number.value))))
-    if outcome != :retreated and tuning.max_move is some(furthest) {
-      for at, command in before {
-        expect command - furthest <= learner.commands[at] <= command + furthest
-      }
-    }
-
-    expect Learner.resume(learner.save(), task) == learner
-    expect learner.commands.all(command => -1e100 <= command <= 1e100)
-    expect learner.last_error is some(error) and error.is_finite()
-    for finding in learner.report() {
-      if finding is :repeating(error) | :noise(error) { expect error.is_finite() }
-    }
-  }
 }

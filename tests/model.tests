@@ -403,7 +403,7 @@ test "the learner agrees with a plain model" (setup: Setup, steps: List<Step>) {
 
 // Generated lists are short and full of retreats, so they seldom hold a row of worse runs. Here
 // most steps are runs, and the settings and the task change among them.
-test "it agrees over a long session" (
+test "the learner agrees with the model over a long session" (
   setup: Setup,
   changes: List<Settings>,
   edits: List<Edit?>,

@@ -118,11 +118,3 @@ test "an invalid task gets its own error, whatever the bytes" {
   expect Learner.resume(kept, Task { ..task, low: 101.0 }) fails :unusable_limits
   expect Learner.resume(kept, Task { ..task, low: 1.0 }) fails :command_outside_limits(0)
 }
-
-// Users have saves like this one, so never write it again to make this test pass.
-const version_2: [u8] = embed "version_2.save"
-
-test "a save from the release that added max_move can still be read" {
-  learner = after_levels([2.0, 9.0, 5.0], tens, Tuning { ..usual, max_move: 0.75 })
-  expect Learner.resume(version_2, tens) == learner
-}

@@ -31,21 +31,12 @@ test "there's no lead-in if the last commands haven't changed" {
   expect record_trace(edit learner, [10.0, 9.0, 9.0, 9.0]) == :improved
 }
 
-test "starting afresh after an edit needs a lead-in too" {
+test "starting afresh after an edit needs a lead-in" {
   var learner = Learner(daily, late)
   _ = record_levels(edit learner, [2.0, 4.0])
   learner = Learner.resume(learner.save(), Task { ..daily, target: [12.0; 4] })
   expect record_levels(edit learner, [4.0, 0.0]) == [:partial, :baseline]
   expect learner.commands == [6.0; 4]
-}
-
-// The release before lead-ins wrote this after a run of 2. Never write it again.
-const version_2: [u8] = embed "wrapping_version_2.save"
-
-test "so does an earlier save, which doesn't say what was run last" {
-  var learner = Learner.resume(version_2, daily)
-  expect learner.commands == [4.0; 4] and learner.tuning == late
-  expect record_levels(edit learner, [9.0, 9.0]) == [:partial, :improved]
 }
 
 test "a lead-in fills the next run's gaps, but not with a reading that was carried over" {
@@ -75,15 +66,6 @@ test "a reading that was carried over is still a recent error, even if it's the 
   learner.retreat()
   expect record_trace(edit learner, [2.0, 9.0, 9.0, 9.0]) == :partial
   expect record_trace(edit learner, [none, 9.0, 9.0, 9.0]) == :partial
-}
-
-// Never write this one again either.
-const version_3: [u8] = embed "version_3.save"
-
-test "a save from the release that added lead-ins can still be read" {
-  var learner = Learner(daily, late)
-  _ = record_levels(edit learner, [2.0, 8.0])
-  expect Learner.resume(version_3, daily) == learner
 }
 
 // The readings that an aborted run leaves
