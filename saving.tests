@@ -1,4 +1,8 @@
-import ./tests/helpers { after_levels, daily, late, record_levels, tens, usual }
+import crc
+import random
+import ./tests/helpers {
+  after_levels, daily, late, record_levels, record_trace, restarted, tens, usual,
+}
 
 test "a save is of version 3, so that a release without lead-ins doesn't call it damaged" {
   saved = Learner(tens, usual).save()
@@ -54,6 +58,38 @@ test "a save from the release that added lead-ins can still be read" {
   var learner = Learner(daily, late)
   _ = record_levels(edit learner, [2.0, 8.0])
   expect Learner.resume(version_3, daily) == learner
+}
+
+// The checksum comes from the release that added lead-ins, so only change it with the version.
+test "a save's bytes are as they were, even in a session that began with an earlier version's" {
+  var rng = random.new(7), saves = List<u8>()
+  starts = [
+    Learner.resume(version_1, daily),
+    Learner.resume(version_2, tens),
+    Learner.resume(wrapping_version_2, daily),
+    Learner.resume(version_3, daily),
+  ]
+
+  for start in starts.repeat(10) {
+    var learner = copy start
+    for _ in 0..30 {
+      saves.extend(learner.save())
+      match rng.below(20) {
+        0 => _ = learner.record(:aborted)
+        1 => learner.retreat()
+        2 => learner.retune(Tuning { ..usual, delay: rng.below(3), report_runs: 5 + rng.below(4) })
+        3 => learner = restarted(learner, Task { ..learner.task, target: [12.0; 4] })
+        else => {
+          var trace = learner.commands.map(command => some(command + 4.0 * rng.float()))
+          if rng.chance(0.5) { trace[rng.below(2)] = none }
+          _ = record_trace(edit learner, trace)
+        }
+      }
+    }
+  }
+
+  // Each save ends with its own CRC-64, so a CRC-64 of them all would only show their sizes.
+  expect crc.crc32(0, saves) == 3_578_341_999
 }
 
 // The rest of these tests forge saves, so that the checksum can't be what refuses them.
@@ -125,6 +161,15 @@ test "an intact save that holds a number that can't be worked with is damaged" {
   )
 
   expect Learner.resume(bad.save(), pair) fails :damaged
+}
+
+test "a save resumes and works, whatever its last_commands and carried_over hold" {
+  good = after_levels([2.0, 8.0], daily, late).snapshot()
+  last_commands: List<F64> = each([], [4.0], [F64.nan(); 9])
+  carried_over: List<List<Bool>> = each([], [[]], List.filled(9, List.filled(9, true)))
+  var learner = Learner.resume(Snapshot { ..good, last_commands, carried_over }.save(), daily)
+  expect record_levels(edit learner, [9.0, 9.0]) == [:partial, :improved]
+  expect learner.commands == [4.5; 4]
 }
 
 test "a list that says it's far longer than the bytes is refused without making room for it" {

@@ -3,7 +3,8 @@
 import random
 import relearn { Learner, Outcome, Task, Tuning }
 import ./helpers {
-  five_samples, just_retreated, record_off_by, record_trace, record_with_errors, tens, usual,
+  after_traces, five_samples, just_retreated, record_off_by, record_trace, record_with_errors,
+  restarted, tens, usual,
 }
 
 // Gaps in the best run
@@ -126,6 +127,21 @@ test "a command follows its neighbors through four gaps in a row, and then waits
   expect learner.commands == [7.0, 5.0, 7.0, 7.0]
   _ = record_trace(edit learner, [8.0, none, 8.0, 8.0])
   expect learner.commands == [8.0, 6.0, 8.0, 8.0]
+}
+
+test "aborted runs don't count toward the gaps that stop a command, and a new target forgets them" {
+  trace: List<F64?> = [8.0, none, 8.0, 8.0]
+  var learner = after_traces([trace], tens, smoothed)
+  expect learner.commands == [1.0; 4]
+  for _ in 0..4 { _ = learner.record(:aborted) }
+  for commands in [[2.0; 4], [3.0; 4], [4.0; 4], [5.0, 4.0, 5.0, 5.0]] {
+    _ = record_trace(edit learner, trace)
+    expect learner.commands == commands
+  }
+
+  learner = restarted(learner, Task { ..tens, target: [12.0; 4] })
+  expect learner.commands == [0.0; 4]
+  expect record_trace(edit learner, trace) == :baseline and learner.commands == [2.0; 4]
 }
 
 test "commands that are never measured don't drift beside a step in the target" {

@@ -68,7 +68,69 @@ test "a reading that was carried over is still a recent error, even if it's the 
   expect record_trace(edit learner, [none, 9.0, 9.0, 9.0]) == :partial
 }
 
+test "a lead-in doesn't excuse a run that's worse by itself" {
+  var learner = Learner(daily, late)
+  expect record_levels(edit learner, [8.0, 10.0]) == [:baseline, :partial]
+  expect record_trace(edit learner, [none, none, 7.0, none]) == :worse
+  expect learner.commands == [1.0; 4] and learner.last_error == 3.0
+}
+
+test "a lead-in's bad reading counts against the next run if that misses it, and no later one" {
+  var learner = after_levels([8.0], daily, late)
+  expect record_trace(edit learner, [9.0, 9.0, 0.0, 9.0]) == :partial
+  expect record_trace(edit learner, [9.0, 9.0, none, 9.0]) == :worse
+  expect learner.commands == [1.0; 4] and learner.last_error == 1.0
+  expect record_levels(edit learner, [9.0]) == [:improved]
+  expect learner.commands == [1.5; 4] and learner.best_commands == [1.0; 4]
+}
+
+test "a retreat needs no lead-in if no reading comes from the abandoned commands" {
+  var learner = after_levels([2.0, 8.0], daily, late)
+  learner.retreat()
+  expect record_trace(edit learner, [none, none, 2.0, 2.0]) == :baseline
+  expect learner.commands == [0.0, 2.0, 2.0, 0.0]
+
+  learner = after_levels([2.0], daily, late)
+  learner.retreat()
+  expect record_levels(edit learner, [2.0]) == [:baseline]
+  expect learner.commands == [2.0; 4]
+}
+
+test "a lead-in fills no gaps once the delay is retuned to 0" {
+  var learner = after_levels([2.0, 8.0], daily, late)
+  learner.retune(usual)
+  expect record_trace(edit learner, [9.0, none, 9.0, 9.0]) == :partial
+  expect learner.commands == [4.5, 4.0, 4.5, 4.5]
+}
+
+test "lead-ins start as soon as a delay is set" {
+  var learner = after_levels([2.0], daily, usual)
+  learner.retune(late)
+  expect record_levels(edit learner, [9.0]) == [:partial] and learner.commands == [4.0; 4]
+  expect record_levels(edit learner, [9.0]) == [:improved] and learner.commands == [4.5; 4]
+}
+
 // The readings that an aborted run leaves
+
+test "the very first run isn't a lead-in, but an aborted run before it leaves out a cold start" {
+  task = Task { ..daily, first_commands: [8.0; 4] }
+  cold_start: List<F64?> = [0.0, 8.0, 8.0, 8.0]
+  var learner = Learner(task, late)
+  expect record_trace(edit learner, cold_start) == :baseline
+  expect learner.commands == [9.0, 9.0, 9.0, 13.0]
+
+  learner = Learner(task, late)
+  _ = learner.record(:aborted)
+  expect record_trace(edit learner, cold_start) == :baseline
+  expect learner.commands == [9.0, 9.0, 9.0, 8.0] and learner.last_error == 2.0
+}
+
+test "a lead-in still fills the next completed run's gaps after an aborted run" {
+  var learner = after_levels([2.0, 8.0], daily, late)
+  _ = learner.record(:aborted)
+  expect record_trace(edit learner, [0.0, none, 9.0, 9.0]) == :partial
+  expect learner.commands == [5.0, 4.5, 4.5, 4.0] and learner.last_error == 1.0
+}
 
 test "if the task wraps, the reading that an aborted run leaves in the next teaches nothing" {
   var learner = Learner(daily, late)
