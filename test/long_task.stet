@@ -1,9 +1,11 @@
-// A million samples, smoothed over a tenth of them, have to be learned in reasonable time.
+// Checks a task of a million samples, smoothed over a tenth of them, in reasonable time: learning,
+// the report, saving, an aborted run and max_move.
 
 import relearn { Learner, Stretch, Task, Tuning }
 
 const length = 1_000_000
 const delay = 1000
+const tuning = Tuning { gain: 0.5, delay, smoothing: length / 10 }
 
 fn main() {
   task = Task {
@@ -15,7 +17,14 @@ fn main() {
     wraps: true,
   }
 
-  var learner = Learner(task, Tuning { gain: 0.5, delay, smoothing: length / 10 })
+  var learner = Learner(task, tuning)
+  check_learning(edit learner)
+  check_saving(learner)
+  check_aborted_run(edit learner)
+  check_max_move(task)
+}
+
+fn check_learning(edit learner: Learner) {
   for run in 0..19 {
     measured = List.filled_by(length, at => {
       is_missing = (at + run) % 10 == 0
@@ -34,30 +43,36 @@ fn main() {
   }
 
   if learner.report().any(finding => finding is not :repeating(_)) { panic("the report is wrong") }
+}
 
+fn check_saving(trained: Learner) {
   start = Clock.monotonic()
-  saved = learner.save()
-  resumed = Learner.resume(saved, task)
+  saved = trained.save()
+  resumed = Learner.resume(saved, trained.task)
   elapsed = Clock.monotonic() - start
   if elapsed >= 5s { panic("saving and resuming took {elapsed}") }
-  if resumed != learner { panic("a restart changed the learner") }
+  if resumed != trained { panic("a restart changed the learner") }
 
-  lowered = Learner.resume(saved, Task { ..task, high: 7.0 })
+  lowered = Learner.resume(saved, Task { ..trained.task, high: 7.0 })
   if lowered.commands[10..].any(command => command != 7.0) { panic("the new limit didn't apply") }
+}
 
-  // A run is aborted, and the machine then reads 1 too low.
-  _ = learner.record(:aborted)
-  learner.retreat()
+// A run is aborted, and the machine then reads 1 too low.
+fn check_aborted_run(edit trained: Learner) {
+  _ = trained.record(:aborted)
+  trained.retreat()
   cold_start = List.filled_by(length, at => some(if at < delay { 0.0 } else { 7.0 }))
-  if learner.record(:completed(cold_start)) != :worse or learner.last_error != 1.0 {
+  if trained.record(:completed(cold_start)) != :worse or trained.last_error != 1.0 {
     panic("the run after the aborted one was misjudged")
   }
 
-  outcome = learner.record(:completed(List.filled(length, some(7.0))))
-  if outcome != :baseline or learner.tuning.gain != 0.5 { panic("the gain didn't come back") }
+  outcome = trained.record(:completed(List.filled(length, some(7.0))))
+  if outcome != :baseline or trained.tuning.gain != 0.5 { panic("the gain didn't come back") }
+}
 
-  // One wild reading is smoothed over many commands, and none of them moves further than max_move.
-  var gentle = Learner(task, Tuning { ..learner.tuning, max_move: 0.25 })
+// One wild reading is smoothed over many commands, and none of them moves further than max_move.
+fn check_max_move(task: Task) {
+  var gentle = Learner(task, Tuning { ..tuning, max_move: 0.25 })
   var wild = List.filled(length, some(8.0))
   wild[length / 2] = -1e100
   _ = gentle.record(:completed(wild))
