@@ -76,7 +76,7 @@ fn within_limits(task: Task, command: F64) -> F64 {
   proved require task.low <= task.high
 
   claim task.low <= result <= task.high
-  claim result == limited(task, command)
+  claim result == within_limits_spec(task, command)
 
   // NaN would pass through the clamp and reach the machine.
   if command.is_nan() { panic("inputs within max_magnitude can't overflow") }
@@ -97,7 +97,7 @@ pub spec fn is_correction(
   next.size == commands.size and tuning.smoothing >= 0 and every at, command in commands {
     if is_movable(task, tuning, commands, errors, recents, at)
         and smoothed_at(fixable, at, tuning.smoothing, task.wraps) is some(error) {
-      next[at] == limited(task, command + capped(tuning.gain * error, tuning.max_move))
+      next[at] == within_limits_spec(task, command + capped(tuning.gain * error, tuning.max_move))
     } else {
       identical(next[at], command)
     }
@@ -146,7 +146,7 @@ spec fn capped(step: F64, max_move: F64?) -> F64 {
   if step > furthest { furthest } else if step < -furthest { -furthest } else { step }
 }
 
-spec fn limited(task: Task, command: F64) -> F64 {
+spec fn within_limits_spec(task: Task, command: F64) -> F64 {
   if command < task.low { task.low } else if command > task.high { task.high } else { command }
 }
 

@@ -3,7 +3,7 @@
 // With fewer measurements than this, noise too often lands on one side every time.
 pub const min_measurements = 5
 
-// What the recent runs show at one sample.
+// What the latest report_runs completed runs show at one sample.
 pub type Finding =
   // The error keeps to one side of the target. This holds its median, which is positive if the
   // measurement is too low, and is never zero.

@@ -27,10 +27,10 @@ fn Learner.carried_into(self, run_errors: [F64?]) -> List<Bool> {
 fn Learner.with_lead_in(self, run_errors: [F64?]) -> List<F64?> {
   proved require are_valid_errors(run_errors, @task.target.size)
 
-  claim identical(result, @judged(run_errors))
+  claim identical(result, @with_lead_in_spec(run_errors))
   claim are_valid_errors(result, @task.target.size)
 
-  if not @follows_lead_in() or @is_worse(run_errors) { return run_errors }
+  if not @follows_lead_in() or @is_worse_than_best(run_errors) { return run_errors }
   List.filled_by(
     run_errors.size,
     at => run_errors[at] else own_error(@history, @carried_over, 1, at),
@@ -46,11 +46,11 @@ fn Learner.carried_lately(self) -> [List<Bool>] {
   if @overlap() > 0 { @carried_over } else { [] }
 }
 
-spec fn Learner.judged(self, run_errors: [F64?]) -> [F64?] {
+spec fn Learner.with_lead_in_spec(self, run_errors: [F64?]) -> [F64?] {
   opaque
 
   claim is_part_of(run_errors, result)
-  claim if @finds_worse(run_errors) { identical(result, run_errors) }
+  claim if @is_worse_than_best_spec(run_errors) { identical(result, run_errors) }
   claim every at, error in result {
     identical(error, run_errors[at])
       or (identical(error, @past_error(1, at))
@@ -58,7 +58,7 @@ spec fn Learner.judged(self, run_errors: [F64?]) -> [F64?] {
         and @last_commands == @commands)
   }
 
-  if not @follows_lead_in() or @finds_worse(run_errors) { return run_errors }
+  if not @follows_lead_in() or @is_worse_than_best_spec(run_errors) { return run_errors }
   range_list(0, run_errors.size)
     .map(at => run_errors[at] else own_error(@history, @carried_over, 1, at))
 }

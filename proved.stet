@@ -17,7 +17,7 @@ pub fn worse_runs_bring_back_the_best(start: Learner, good: [F64?], later: [List
   proved require start.accepts(good)
   proved require every trace in later {
     is_valid_trace(trace, target.size)
-      and is_worse_than(errors_in(target, trace), start.judged_errors(good), start.tuning)
+      and is_worse_than(errors_in(target, trace), start.filled_errors_for(good), start.tuning)
   }
 
   claim succeeds and result
@@ -31,9 +31,9 @@ pub fn worse_runs_bring_back_the_best(start: Learner, good: [F64?], later: [List
     invariant at == 0 or learner.is_settled()
     invariant identical(learner.tuning, Tuning { ..start.tuning, gain })
     invariant identical(learner.task, start.task) and learner.best_commands == start.commands
-    invariant learner.has_to_beat(start.judged_errors(good)) and learner.counts_every_sample()
+    invariant learner.has_to_beat(start.filled_errors_for(good)) and learner.counts_every_sample()
 
-    prove learner.finds_worse(learner.judged_errors(trace))
+    prove learner.is_worse_than_best_spec(learner.filled_errors_for(trace))
     spec is_lead_in = learner.is_lead_in(trace)
     prove learner.has_to_repeat(trace) == is_lead_in
     outcome = learner.record(:completed(trace))
@@ -59,7 +59,7 @@ pub fn further_runs_never_displace_the_best(
   proved require start.accepts(good)
   proved require every trace in later {
     is_valid_trace(trace, target.size)
-      and is_further_off(errors_in(target, trace), start.judged_errors(good))
+      and is_further_off(errors_in(target, trace), start.filled_errors_for(good))
   }
 
   claim succeeds and if start.overlap() == 0 or result.1 { result.0 }
@@ -69,7 +69,7 @@ pub fn further_runs_never_displace_the_best(
     return (true, proof_only(true))
   }
 
-  spec best = start.judged_errors(good)
+  spec best = start.filled_errors_for(good)
   spec var were_further = true
   for trace in later {
     invariant if were_further {
@@ -80,7 +80,7 @@ pub fn further_runs_never_displace_the_best(
     invariant learner.counts_every_sample() and learner.overlap() == start.overlap()
     invariant were_further or start.overlap() > 0
 
-    spec were_further = were_further and is_further_off(learner.judged_errors(trace), best)
+    spec were_further = were_further and is_further_off(learner.filled_errors_for(trace), best)
     if learner.record(:completed(trace)) == :baseline { break }
   }
 
@@ -107,11 +107,12 @@ pub fn gaps_never_clear_a_worse_run(start: Learner, bad: [F64?], later: [List<F6
   for trace in later {
     invariant identical(learner.task.target, target)
       and learner.best_commands == start.best_commands
-    invariant learner.is_in_row_after(start.judged_errors(bad)) and learner.counts_every_sample()
-    invariant learner.last_run_is_part_of(start.judged_errors(bad))
+    invariant learner.is_in_row_after(start.filled_errors_for(bad))
+      and learner.counts_every_sample()
+    invariant learner.last_run_is_part_of(start.filled_errors_for(bad))
 
     prove is_part_of(errors_in(target, trace), start.errors_for(bad))
-    prove is_part_of(learner.judged_errors(trace), start.judged_errors(bad))
+    prove is_part_of(learner.filled_errors_for(trace), start.filled_errors_for(bad))
     outcome = learner.record(:completed(trace))
     prove outcome is :partial | :worse | :retreated
     if outcome == :retreated { return learner.commands == start.best_commands }
@@ -130,9 +131,10 @@ pub fn a_disturbance_never_undoes_a_retreat(edit learner: Learner, later: [List<
   proved require every at, trace in later {
     spec target = learner.task.target
     if at == 0 {
-      learner.accepts(trace) and learner.finds_worse(learner.errors_for(trace))
+      learner.accepts(trace) and learner.is_worse_than_best_spec(learner.errors_for(trace))
     } else {
-      is_valid_trace(trace, target.size) and learner.finds_worse(errors_in(target, trace))
+      is_valid_trace(trace, target.size)
+        and learner.is_worse_than_best_spec(errors_in(target, trace))
     }
   }
 
@@ -192,7 +194,7 @@ pub fn no_reading_throws_a_command(edit learner: Learner, run: Run) -> Outcome {
       learner.task,
       learner.tuning,
       start.commands,
-      start.judged_errors(trace),
+      start.filled_errors_for(trace),
       start.recents(),
     )
   }
@@ -285,7 +287,7 @@ pub fn a_lead_in_only_lends_its_own_readings(
   _ = learner.record(:completed(second))
   prove if start.commands[cause] != repeated[cause] { not learner.has_own_reading(at) }
   prove if third.get(at) is some(none) and start.commands[cause] != learner.commands[cause] {
-    learner.judged_errors(third)[at] is none
+    learner.filled_errors_for(third)[at] is none
   }
 
   learner.record(:completed(third))

@@ -11,8 +11,8 @@ pub data Recent {
 
 // The history holds each completed run's errors, oldest first. carried_over says which readings of
 // the latest runs were caused by other commands.
-pub fn recent_of(history: [List<F64?>], carried_over: [List<Bool>], length: Size) -> List<Recent> {
-  claim result.size == length and identical(result, recent_in(history, carried_over, length))
+pub fn recents_of(history: [List<F64?>], carried_over: [List<Bool>], length: Size) -> List<Recent> {
+  claim result.size == length and identical(result, recents_of_spec(history, carried_over, length))
 
   List.filled_by(length, at => recent_at(history, carried_over, at))
 }
@@ -47,7 +47,11 @@ pub spec fn filled_from_recent(errors: [F64?], recents: [Recent]) -> [F64?] {
   range_list(0, min(errors.size, recents.size)).map(at => errors[at] else recents[at].error)
 }
 
-pub spec fn recent_in(history: [List<F64?>], carried_over: [List<Bool>], length: Int) -> [Recent] {
+pub spec fn recents_of_spec(
+  history: [List<F64?>],
+  carried_over: [List<Bool>],
+  length: Int,
+) -> [Recent] {
   range_list(0, length).map(at => Recent {
     error: past_error(history, 1, at)
       else past_error(history, 2, at)

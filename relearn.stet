@@ -15,9 +15,12 @@ import ./errors {
 }
 import ./findings { finding_of }
 import ./recent {
-  Recent, filled_from_recent, own_error, recent_in, recent_of, recent_run_count, with_recent_errors,
+  Recent, filled_from_recent, own_error, recents_of_spec, recents_of, recent_run_count,
+  with_recent_errors,
 }
-import ./scoring { Verdict, is_nowhere_further, judge, root_mean_square, typical_size, verdict_on }
+import ./scoring {
+  Verdict, is_nowhere_further, verdict_on, root_mean_square, typical_size, verdict_on_spec,
+}
 import ./task { is_usable }
 import ./tuning { is_no_stronger }
 
@@ -205,7 +208,7 @@ pub fn Learner.record(edit self, run: Run) -> Outcome fails TraceError {
   }
 
   claim if succeeds and run is :completed(trace) and not (old self).has_to_repeat(trace) {
-    spec run_errors = (old self).judged_errors(trace)
+    spec run_errors = (old self).filled_errors_for(trace)
     result == (old self).outcome_of(run_errors) and @has_scored(old self, run_errors, result)
   }
 
@@ -213,7 +216,7 @@ pub fn Learner.record(edit self, run: Run) -> Outcome fails TraceError {
       and run is :completed(trace)
       and not (old self).has_to_repeat(trace)
       and result is not :worse | :retreated {
-    spec run_errors = (old self).judged_errors(trace)
+    spec run_errors = (old self).filled_errors_for(trace)
     is_correction(@commands, @task, @tuning, old @commands, run_errors, (old self).recents())
   }
 
@@ -230,7 +233,7 @@ pub fn Learner.record(edit self, run: Run) -> Outcome fails TraceError {
   // The best sequence never gives way to a run that was nowhere closer to the target, and a run
   // that was nowhere further off never counts toward a retreat.
   claim if succeeds and run is :completed(trace) {
-    spec missed_by = (old self).judged_errors(trace)
+    spec missed_by = (old self).filled_errors_for(trace)
     (if is_nowhere_further(old @errors_to_beat, missed_by) { result != :improved })
       and if is_nowhere_further(missed_by, old @errors_to_beat) {
         result is not :worse | :retreated
@@ -251,10 +254,10 @@ pub fn Learner.record(edit self, run: Run) -> Outcome fails TraceError {
 fn Learner.record_errors(edit self, take run_errors: List<F64?>) -> Outcome {
   proved require are_valid_errors(run_errors, @task.target.size)
 
-  recents = recent_of(@history, @carried_lately(), run_errors.size)
+  recents = recents_of(@history, @carried_lately(), run_errors.size)
   carried = @carried_into(run_errors)
   is_inconclusive = carried.has(true) or @hides_worse_run(run_errors, recents)
-  judged = @with_lead_in(run_errors)
+  filled = @with_lead_in(run_errors)
 
   @follows_abort = false
   if @task.wraps {
@@ -266,7 +269,7 @@ fn Learner.record_errors(edit self, take run_errors: List<F64?>) -> Outcome {
   @last_error = root_mean_square(run_errors)
   @history.push(run_errors)
   @history.remove_range(0, max(0, @history.size - @tuning.report_runs))
-  if is_inconclusive { :partial } else { @act_on(judged, recents) }
+  if is_inconclusive { :partial } else { @act_on(filled, recents) }
 }
 
 // Judges a run of the current commands, and then learns from it, waits or retreats.
@@ -282,7 +285,7 @@ fn Learner.act_on(edit self, run_errors: [F64?], recents: [Recent]) -> Outcome {
   claim if is_nowhere_further(old @errors_to_beat, run_errors) { result != :improved }
   claim if is_nowhere_further(run_errors, old @errors_to_beat) { result is not :worse | :retreated }
 
-  verdict = @judge_run(run_errors)
+  verdict = @verdict_in_row(run_errors)
   if (@needs_baseline and verdict != :worse)
       or (@commands == @best_commands and verdict is :better | :similar) {
     @score_best(run_errors)
@@ -345,12 +348,12 @@ internal spec fn Learner.errors_for(self, trace: [F64?]) -> [F64?] {
   errors_in(@task.target, @counted_samples(trace))
 }
 
-internal spec fn Learner.judged_errors(self, trace: [F64?]) -> [F64?] {
-  @judged(@errors_for(trace))
+internal spec fn Learner.filled_errors_for(self, trace: [F64?]) -> [F64?] {
+  @with_lead_in_spec(@errors_for(trace))
 }
 
 internal spec fn Learner.recents(self) -> [Recent] {
-  recent_in(@history, @carried_lately(), @task.target.size)
+  recents_of_spec(@history, @carried_lately(), @task.target.size)
 }
 
 // Whether a run after a retreat only passes by missing the place where a recent one went wrong. As
@@ -359,49 +362,51 @@ internal spec fn Learner.recents(self) -> [Recent] {
 fn Learner.hides_worse_run(self, run_errors: [F64?], recents: [Recent]) -> Bool {
   proved require run_errors.size == @task.target.size and identical(recents, @recents())
 
-  claim result == @is_held_up_by_gaps(run_errors)
+  claim result == @hides_worse_run_spec(run_errors)
 
   @needs_baseline
-    and not @is_worse(run_errors)
-    and @is_worse(with_recent_errors(run_errors, recents))
-    and @history.last_items(recent_run_count).any(past => @is_worse(past))
+    and not @is_worse_than_best(run_errors)
+    and @is_worse_than_best(with_recent_errors(run_errors, recents))
+    and @history.last_items(recent_run_count).any(past => @is_worse_than_best(past))
 }
 
-fn Learner.is_worse(self, run_errors: [F64?]) -> Bool {
+fn Learner.is_worse_than_best(self, run_errors: [F64?]) -> Bool {
   proved require run_errors.size == @task.target.size
 
-  claim result == @finds_worse(run_errors)
+  claim result == @is_worse_than_best_spec(run_errors)
 
-  judge(run_errors, @best_errors, @errors_to_beat, @tuning) == :worse
+  verdict_on(run_errors, @best_errors, @errors_to_beat, @tuning) == :worse
 }
 
-spec fn Learner.is_held_up_by_gaps(self, run_errors: [F64?]) -> Bool {
+spec fn Learner.hides_worse_run_spec(self, run_errors: [F64?]) -> Bool {
   opaque
 
   @needs_baseline
-    and not @finds_worse(run_errors)
-    and @finds_worse(filled_from_recent(run_errors, @recents()))
+    and not @is_worse_than_best_spec(run_errors)
+    and @is_worse_than_best_spec(filled_from_recent(run_errors, @recents()))
     and @had_worse_run_within(4)
 }
 
 internal spec fn Learner.had_worse_run_within(self, run_count: Int) -> Bool {
-  any at, past in @history { at >= @history.size - run_count and @finds_worse(past) }
+  any at, past in @history {
+    at >= @history.size - run_count and @is_worse_than_best_spec(past)
+  }
 }
 
 internal spec fn Learner.has_to_repeat(self, trace: [F64?]) -> Bool {
-  @is_lead_in(trace) or @is_held_up_by_gaps(@errors_for(trace))
+  @is_lead_in(trace) or @hides_worse_run_spec(@errors_for(trace))
 }
 
 // A gap doesn't show that an error has gone. So to end a row of worse runs, a run also has to pass
 // with the row's errors in its gaps. Those never make it worse, since the disturbance may be over.
-fn Learner.judge_run(self, run_errors: [F64?]) -> Verdict {
+fn Learner.verdict_in_row(self, run_errors: [F64?]) -> Verdict {
   proved require run_errors.size == @task.target.size
 
-  claim result == @verdict_for(run_errors)
+  claim result == @verdict_in_row_spec(run_errors)
 
-  verdict = judge(run_errors, @best_errors, @errors_to_beat, @tuning)
+  verdict = verdict_on(run_errors, @best_errors, @errors_to_beat, @tuning)
   if @worse_runs == 0 or verdict is :partial | :worse { return verdict }
-  match judge(@with_row_errors(run_errors), @best_errors, @errors_to_beat, @tuning) {
+  match verdict_on(@with_row_errors(run_errors), @best_errors, @errors_to_beat, @tuning) {
     :better => verdict
     :similar => :similar
     :partial | :worse => :partial
@@ -411,21 +416,21 @@ fn Learner.judge_run(self, run_errors: [F64?]) -> Verdict {
 fn Learner.with_row_errors(self, run_errors: [F64?]) -> List<F64?> {
   proved require run_errors.size == @task.target.size
 
-  claim identical(result, latest_errors(run_errors, @row_errors))
+  claim identical(result, @with_row_errors_spec(run_errors))
 
   if @row_errors is some(earlier) { with_gaps_filled(run_errors, earlier) } else { run_errors }
 }
 
 // A run's errors, and where it has a gap, the last that was measured in the row of worse runs.
-spec fn latest_errors(run_errors: [F64?], row_errors: List<F64?>?) -> [F64?] {
-  earlier = row_errors else return run_errors
+spec fn Learner.with_row_errors_spec(self, run_errors: [F64?]) -> [F64?] {
+  earlier = @row_errors else return run_errors
   range_list(0, min(run_errors.size, earlier.size)).map(at => run_errors[at] else earlier[at])
 }
 
-spec fn Learner.verdict_for(self, run_errors: [F64?]) -> Verdict {
-  alone = verdict_on(run_errors, @best_errors, @errors_to_beat, @tuning)
+spec fn Learner.verdict_in_row_spec(self, run_errors: [F64?]) -> Verdict {
+  alone = verdict_on_spec(run_errors, @best_errors, @errors_to_beat, @tuning)
   in_row =
-    verdict_on(latest_errors(run_errors, @row_errors), @best_errors, @errors_to_beat, @tuning)
+    verdict_on_spec(@with_row_errors_spec(run_errors), @best_errors, @errors_to_beat, @tuning)
   if alone == :worse { return :worse }
   if alone == :partial or in_row is :partial | :worse { return :partial }
   if alone == :better and in_row == :better { :better } else { :similar }
@@ -433,7 +438,7 @@ spec fn Learner.verdict_for(self, run_errors: [F64?]) -> Verdict {
 
 // The outcome that a completed run has earned.
 spec fn Learner.outcome_of(self, run_errors: [F64?]) -> Outcome {
-  match @verdict_for(run_errors) {
+  match @verdict_in_row_spec(run_errors) {
     :worse if @worse_runs + 1 < @tuning.patience => :worse
     _ if @needs_baseline => :baseline
     :better | :similar if @commands == @best_commands => :baseline
@@ -466,7 +471,7 @@ spec fn Learner.has_scored(self, before: Learner, run_errors: [F64?], outcome: O
     and @needs_baseline == (outcome == :retreated or (outcome == :worse and before.needs_baseline))
     and @worse_runs == worse_runs
     and (if @row_errors is some(latest) {
-      identical(latest, latest_errors(run_errors, before.row_errors))
+      identical(latest, before.with_row_errors_spec(run_errors))
     })
 }
 
@@ -589,21 +594,21 @@ internal spec fn Learner.best_run_missed(self, at: Int) -> Bool {
 internal spec fn Learner.is_in_row_after(self, run_errors: [F64?]) -> Bool {
   (@row_errors is some(latest) and identical(latest, run_errors))
     and not @needs_baseline
-    and @finds_worse(run_errors)
+    and @is_worse_than_best_spec(run_errors)
 }
 
 internal spec fn Learner.last_run_is_part_of(self, run_errors: [F64?]) -> Bool {
   @history.last() is some(latest) and is_part_of(latest, run_errors)
 }
 
-internal spec fn Learner.finds_worse(self, run_errors: [F64?]) -> Bool {
-  verdict_on(run_errors, @best_errors, @errors_to_beat, @tuning) == :worse
+internal spec fn Learner.is_worse_than_best_spec(self, run_errors: [F64?]) -> Bool {
+  verdict_on_spec(run_errors, @best_errors, @errors_to_beat, @tuning) == :worse
 }
 
 internal spec fn Learner.finds_machine_changed(self, trace: [F64?]) -> Bool {
   @needs_baseline
     and not @has_to_repeat(trace)
-    and @finds_worse(@judged_errors(trace))
+    and @is_worse_than_best_spec(@filled_errors_for(trace))
     and @worse_runs + 1 >= @tuning.patience
 }
 

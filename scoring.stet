@@ -14,11 +14,11 @@ data Scores { ours: F64, theirs: F64, sample_count: Int }
 // to_beat is the best run's errors, with other runs' standing in at its gaps. A run has to pass
 // against both: without the stand-ins it could go wrong in a gap unnoticed, and with them alone, a
 // large one would hide that it's further off everywhere else.
-pub fn judge(errors: [F64?], best: [F64?], to_beat: [F64?], tuning: Tuning) -> Verdict {
+pub fn verdict_on(errors: [F64?], best: [F64?], to_beat: [F64?], tuning: Tuning) -> Verdict {
   proved require errors.size == to_beat.size and tuning.is_valid(errors.size)
   proved require is_part_of(best, to_beat)
 
-  claim result == verdict_on(errors, best, to_beat, tuning)
+  claim result == verdict_on_spec(errors, best, to_beat, tuning)
 
   // A run with no sample to compare never displaces the best, and never causes a retreat.
   claim if every at, error in errors { error is none or to_beat[at] is none } { result == :partial }
@@ -37,7 +37,7 @@ pub fn judge(errors: [F64?], best: [F64?], to_beat: [F64?], tuning: Tuning) -> V
 
   direct = scores_of(errors, best)
   overall = scores_of(errors, to_beat)
-  if is_worse(direct, tuning) or is_worse(overall, tuning) { return :worse }
+  if exceeds_tolerance(direct, tuning) or exceeds_tolerance(overall, tuning) { return :worse }
   (some(against_best), some(against_all)) = (direct, overall) else return :partial
 
   coverage = F64(against_all.sample_count) / F64(known_count(to_beat))
@@ -64,7 +64,7 @@ fn scores_of(errors: [F64?], other: [F64?]) -> Scores? {
   Scores { ours, theirs, sample_count: known_count(compared) }
 }
 
-fn is_worse(scores: Scores?, tuning: Tuning) -> Bool {
+fn exceeds_tolerance(scores: Scores?, tuning: Tuning) -> Bool {
   Scores { ours, theirs, .. } = scores else return false
   ours > theirs * (1.0 + tuning.tolerance) and ours > tuning.error_floor
 }
@@ -104,7 +104,12 @@ fn where_known(errors: [F64?], other: [F64?]) -> List<F64?> {
 
 // The rules of scoring, for claims. They work on lists of plain numbers, which have no place for a
 // missing sample, so one adds nothing to a sum and nothing to a count.
-pub spec fn verdict_on(errors: [F64?], best: [F64?], to_beat: [F64?], tuning: Tuning) -> Verdict {
+pub spec fn verdict_on_spec(
+  errors: [F64?],
+  best: [F64?],
+  to_beat: [F64?],
+  tuning: Tuning,
+) -> Verdict {
   if is_worse_than(errors, best, tuning) or is_worse_than(errors, to_beat, tuning) { return :worse }
   compared = shared_errors(errors, to_beat)
   if compared.size == 0 or shared_errors(errors, best).size == 0 { return :partial }

@@ -5,7 +5,7 @@ fn all_of(error: F64) -> List<F64?> { List.filled(5, some(error)) }
 
 // Judges a run with nothing standing in for the best run's gaps.
 fn verdict(errors: [F64?], best: [F64?], tuning: Tuning) -> Verdict {
-  judge(errors, best, best, tuning)
+  verdict_on(errors, best, best, tuning)
 }
 
 expect root_mean_square([1.0, none, -7.0, none]) == 5.0
@@ -53,16 +53,16 @@ test "runs with no sample in common can't be compared" {
 
 test "a stand-in can count against a run, but can't make up for its other samples" {
   best: List<F64?> = [4.0, 4.0, none]
-  expect judge([3.0, 3.0, 9.0], best, [4.0, 4.0, 1.0], usual) == :worse
-  expect judge([5.1, 5.1, 1.0], best, [4.0, 4.0, 99.0], usual) == :worse
-  expect judge([4.1, 4.1, 1.0], best, [4.0, 4.0, 99.0], usual) == :similar
+  expect verdict_on([3.0, 3.0, 9.0], best, [4.0, 4.0, 1.0], usual) == :worse
+  expect verdict_on([5.1, 5.1, 1.0], best, [4.0, 4.0, 99.0], usual) == :worse
+  expect verdict_on([4.1, 4.1, 1.0], best, [4.0, 4.0, 99.0], usual) == :similar
 }
 
 test "a stand-in breaks a tie, as when the first run measured only what can't be corrected" {
-  expect judge([4.0, 1.0, 1.0], [4.0, none, none], [4.0, 2.0, 2.0], usual) == :better
+  expect verdict_on([4.0, 1.0, 1.0], [4.0, none, none], [4.0, 2.0, 2.0], usual) == :better
 }
 
 test "a run that's compared with stand-ins alone can't become the best" {
-  expect judge([none, 1.0], [2.0, none], [2.0, 9.0], Tuning { ..usual, min_coverage: 0.0 })
+  expect verdict_on([none, 1.0], [2.0, none], [2.0, 9.0], Tuning { ..usual, min_coverage: 0.0 })
     == :partial
 }

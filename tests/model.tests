@@ -7,10 +7,10 @@ data Model {
   task: Task,
   tuning: Tuning,
   commands: List<F64>,
-  best: List<F64>,
-  last_run: List<F64>,
-  best_run: Map<Int, F64> = Map(),
+  best_commands: List<F64>,
+  last_commands: List<F64>,
   best_errors: Map<Int, F64> = Map(),
+  errors_to_beat: Map<Int, F64> = Map(),
   last_error: F64? = none,
   has_baseline: Bool = false,
   was_aborted: Bool = false,
@@ -43,10 +43,20 @@ fn Model.record(edit self, measured: [F64?]) -> Outcome {
   while @runs.size > @tuning.report_runs { @runs.remove(0) }
   @last_error = (errors.values().sum(error => error * error) / F64(errors.size)).sqrt()
   own = @caused_by_commands(errors)
-  is_repeat = @has_lead_ins() and @last_run == @commands
-  judged = if is_repeat and not @is_worse(errors) { latest_of([@lead_in, errors]) } else { errors }
-  @last_run = @commands
-  outcome: Outcome = if own != errors or @is_held_up(errors) { :partial } else { @act_on(judged) }
+  is_repeat = @has_lead_ins() and @last_commands == @commands
+  filled = if is_repeat and not @is_worse_than_best(errors) {
+    latest_of([@lead_in, errors])
+  } else {
+    errors
+  }
+
+  @last_commands = @commands
+  outcome: Outcome = if own != errors or @hides_worse_run(errors) {
+    :partial
+  } else {
+    @act_on(filled)
+  }
+
   @lead_in = if own != errors { own } else { Map() }
   @own_runs.push(own)
   @last_four.push(errors)
@@ -55,15 +65,16 @@ fn Model.record(edit self, measured: [F64?]) -> Outcome {
 }
 
 fn Model.caused_by_commands(self, take errors: Map<Int, F64>) -> Map<Int, F64> {
-  shown = (@last_run + @commands).last_items(@length() + @tuning.delay)
+  shown = (@last_commands + @commands).last_items(@length() + @tuning.delay)
   if_repeated = (@commands + @commands).last_items(@length() + @tuning.delay)
   if @task.wraps { errors.retain((at, _) => shown[at] == if_repeated[at]) }
   errors
 }
 
-fn Model.is_held_up(self, errors: Map<Int, F64>) -> Bool {
-  if @has_baseline or @is_worse(errors) { return false }
-  @is_worse(latest_of(@last_four + [errors])) and @last_four.any(run => @is_worse(run))
+fn Model.hides_worse_run(self, errors: Map<Int, F64>) -> Bool {
+  if @has_baseline or @is_worse_than_best(errors) { return false }
+  @is_worse_than_best(latest_of(@last_four + [errors]))
+    and @last_four.any(run => @is_worse_than_best(run))
 }
 
 fn Model.act_on(edit self, errors: Map<Int, F64>) -> Outcome {
@@ -71,7 +82,8 @@ fn Model.act_on(edit self, errors: Map<Int, F64>) -> Outcome {
   if outcome == :improved { @gains_that_worked.push(@tuning.gain) }
   if outcome == :baseline {
     @has_baseline = true
-    if @is_worse(errors) and @gains_that_worked.max_by(gain => gain.abs()) is some(largest) {
+    if @is_worse_than_best(errors)
+        and @gains_that_worked.max_by(gain => gain.abs()) is some(largest) {
       @tuning.gain = largest
     }
   }
@@ -83,13 +95,15 @@ fn Model.act_on(edit self, errors: Map<Int, F64>) -> Outcome {
   } else {
     is_best = outcome is :baseline | :improved
     if is_best {
-      @best = @commands
-      @best_run = errors
+      @best_commands = @commands
+      @best_errors = errors
     }
 
     if outcome != :partial { @worse_runs = 0 }
     for at, error in errors {
-      if is_best or (@worse_runs == 0 and not @best_errors.has(at)) { @best_errors[at] = error }
+      if is_best or (@worse_runs == 0 and not @errors_to_beat.has(at)) {
+        @errors_to_beat[at] = error
+      }
     }
 
     @commands = List.filled_by(@length(), at => @next_command(at, errors))
@@ -109,7 +123,7 @@ fn latest_of(runs: [Map<Int, F64>]) -> Map<Int, F64> {
 }
 
 fn Model.retreat(edit self) {
-  @commands = @best
+  @commands = @best_commands
   @tuning.gain *= 0.5
   @has_baseline = false
   @worse_runs = 0
@@ -122,9 +136,9 @@ fn Model.retune(edit self, tuning: Tuning) {
 }
 
 fn Model.resume(edit self, task: Task) {
-  best = fit(@best, task)
-  if task.target == @task.target and best == @best {
-    self = Model { ..self, task, commands: fit(@commands, task), best }
+  best_commands = fit(@best_commands, task)
+  if task.target == @task.target and best_commands == @best_commands {
+    self = Model { ..self, task, commands: fit(@commands, task), best_commands }
     return
   }
 
@@ -133,9 +147,9 @@ fn Model.resume(edit self, task: Task) {
   self = Model {
     task,
     tuning,
-    commands: best,
-    best,
-    last_run: @last_run,
+    commands: best_commands,
+    best_commands,
+    last_commands: @last_commands,
     was_aborted: @was_aborted,
     gains_that_worked: @gains_that_worked,
   }
@@ -151,29 +165,29 @@ fn fit(commands: [F64], task: Task) -> List<F64> {
 }
 
 fn Model.outcome(self, errors: Map<Int, F64>) -> Outcome {
-  if @is_worse(errors) {
+  if @is_worse_than_best(errors) {
     if @worse_runs + 1 < @tuning.patience { return :worse }
     return if @has_baseline { :retreated } else { :baseline }
   }
 
   if not @has_baseline { return :baseline }
-  if not errors.any((at, _) => @best_run.has(at)) { return :partial }
-  count = errors.count((at, _) => @best_errors.has(at))
-  if F64(count) / F64(@best_errors.size) < @tuning.min_coverage { return :partial }
+  if not errors.any((at, _) => @best_errors.has(at)) { return :partial }
+  count = errors.count((at, _) => @errors_to_beat.has(at))
+  if F64(count) / F64(@errors_to_beat.size) < @tuning.min_coverage { return :partial }
 
   latest = latest_of(@row + [errors])
-  if @is_worse(latest) { return :partial }
-  if @commands == @best { return :baseline }
-  if @is_better(errors) and @is_better(latest) { :improved } else { :steady }
+  if @is_worse_than_best(latest) { return :partial }
+  if @commands == @best_commands { return :baseline }
+  if @is_better_than_best(errors) and @is_better_than_best(latest) { :improved } else { :steady }
 }
 
-fn Model.is_better(self, errors: Map<Int, F64>) -> Bool {
-  score(errors, @best_run) <= score(@best_run, errors)
-    and score(errors, @best_errors) < score(@best_errors, errors)
+fn Model.is_better_than_best(self, errors: Map<Int, F64>) -> Bool {
+  score(errors, @best_errors) <= score(@best_errors, errors)
+    and score(errors, @errors_to_beat) < score(@errors_to_beat, errors)
 }
 
-fn Model.is_worse(self, errors: Map<Int, F64>) -> Bool {
-  [@best_run, @best_errors].any(other => {
+fn Model.is_worse_than_best(self, errors: Map<Int, F64>) -> Bool {
+  [@best_errors, @errors_to_beat].any(other => {
     score(errors, other)
       > max(score(other, errors) * (1.0 + @tuning.tolerance), @tuning.error_floor)
   })
@@ -308,8 +322,8 @@ fn model_of(setup: Setup, length: Int) -> Model {
     task,
     tuning: setup.settings.tuning(length),
     commands: first_commands,
-    best: first_commands,
-    last_run: first_commands,
+    best_commands: first_commands,
+    last_commands: first_commands,
   }
 }
 
@@ -387,7 +401,7 @@ fn step_in_both(edit learner: Learner, edit model: Model, step: Step) {
 }
 
 fn expect_agreement(learner: Learner, model: Model) {
-  expect learner.commands == model.commands and learner.best_commands == model.best
+  expect learner.commands == model.commands and learner.best_commands == model.best_commands
   expect learner.task == model.task and learner.tuning == model.tuning
   expect learner.last_error == model.last_error and learner.worse_runs == model.worse_runs
   expect learner.report() == List.filled_by(model.length(), at => model.finding(at))
