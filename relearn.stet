@@ -6,7 +6,7 @@ pub module
 // A panic would stop the machine that the caller is running.
 must only panic explicitly
 
-part lead_in, saving
+part judging, lead_in, saving, specs/accessors, specs/calls, specs/judging
 
 import ./correction { corrected, is_correction }
 import ./errors {
@@ -250,257 +250,6 @@ pub fn Learner.record(edit self, run: Run) -> Outcome fails TraceError {
   @record_errors(run_errors)
 }
 
-// This never sees the trace, so a reading that was left out can't affect anything.
-fn Learner.record_errors(edit self, take run_errors: List<F64?>) -> Outcome {
-  proved require are_valid_errors(run_errors, @task.target.size)
-
-  recents = recents_of(@history, @carried_lately(), run_errors.size)
-  carried = @carried_into(run_errors)
-  is_inconclusive = carried.has(true) or @hides_worse_run(run_errors, recents)
-  filled = @with_lead_in(run_errors)
-
-  @follows_abort = false
-  if @task.wraps {
-    @last_commands = @commands
-    @carried_over.push(carried)
-    @carried_over.remove_range(0, max(0, @carried_over.size - recent_run_count))
-  }
-
-  @last_error = root_mean_square(run_errors)
-  @history.push(run_errors)
-  @history.remove_range(0, max(0, @history.size - @tuning.report_runs))
-  if is_inconclusive { :partial } else { @act_on(filled, recents) }
-}
-
-// Judges a run of the current commands, and then learns from it, waits or retreats.
-fn Learner.act_on(edit self, run_errors: [F64?], recents: [Recent]) -> Outcome {
-  proved require are_valid_errors(run_errors, @task.target.size) and not @history.is_empty()
-  proved require recents.size == @task.target.size
-
-  claim result == (old self).outcome_of(run_errors) and @has_scored(old self, run_errors, result)
-  claim if result is not :worse | :retreated {
-    is_correction(@commands, @task, @tuning, old @commands, run_errors, recents)
-  }
-
-  claim if is_nowhere_further(old @errors_to_beat, run_errors) { result != :improved }
-  claim if is_nowhere_further(run_errors, old @errors_to_beat) { result is not :worse | :retreated }
-
-  verdict = @verdict_in_row(run_errors)
-  if (@needs_baseline and verdict != :worse)
-      or (@commands == @best_commands and verdict is :better | :similar) {
-    @score_best(run_errors)
-    @learn_from(run_errors, recents)
-    return :baseline
-  }
-
-  match verdict {
-    :better => {
-      // The gain never passes the first one that worked, so that's the largest.
-      if @working_gain is none { @working_gain = @tuning.gain }
-      @best_commands = @commands
-      @score_best(run_errors)
-      @learn_from(run_errors, recents)
-      :improved
-    }
-    :similar => {
-      @end_row()
-      @learn_from(run_errors, recents)
-      :steady
-    }
-    :partial => {
-      // A row goes on, since this run may have missed the place that made the last one worse.
-      if @worse_runs > 0 { @row_errors = @with_row_errors(run_errors) }
-      @learn_from(run_errors, recents)
-      :partial
-    }
-    :worse if @worse_runs < @tuning.patience - 1 => {
-      @row_errors = @with_row_errors(run_errors)
-      @worse_runs += 1
-      :worse
-    }
-    :worse if @needs_baseline => {
-      // The best commands keep doing worse, so it's the machine that has changed. Holding runs to
-      // the old score would make every one of them worse from now on, and retreats may have left
-      // too little gain to learn the change.
-      if @working_gain is some(gain) { @tuning.gain = gain }
-      @score_best(run_errors)
-      @learn_from(run_errors, recents)
-      :baseline
-    }
-    :worse => {
-      @retreat()
-      :retreated
-    }
-  }
-}
-
-// A trace, with gaps in place of any readings that an aborted run left in it.
-internal spec fn Learner.counted_samples(self, trace: [F64?]) -> [F64?] {
-  if @follows_abort { with_gaps_before(trace, @tuning.delay) } else { trace }
-}
-
-internal spec fn Learner.accepts(self, trace: [F64?]) -> Bool {
-  is_valid_trace(trace, @task.target.size)
-    and is_valid_trace(@counted_samples(trace), @task.target.size)
-}
-
-internal spec fn Learner.errors_for(self, trace: [F64?]) -> [F64?] {
-  errors_in(@task.target, @counted_samples(trace))
-}
-
-internal spec fn Learner.filled_errors_for(self, trace: [F64?]) -> [F64?] {
-  @with_lead_in_spec(@errors_for(trace))
-}
-
-internal spec fn Learner.recents(self) -> [Recent] {
-  recents_of_spec(@history, @carried_lately(), @task.target.size)
-}
-
-// Whether a run after a retreat only passes by missing the place where a recent one went wrong. As
-// the baseline, it would keep the old score there, and the next reading would cause another
-// retreat.
-fn Learner.hides_worse_run(self, run_errors: [F64?], recents: [Recent]) -> Bool {
-  proved require run_errors.size == @task.target.size and identical(recents, @recents())
-
-  claim result == @hides_worse_run_spec(run_errors)
-
-  @needs_baseline
-    and not @is_worse_than_best(run_errors)
-    and @is_worse_than_best(with_recent_errors(run_errors, recents))
-    and @history.last_items(recent_run_count).any(past => @is_worse_than_best(past))
-}
-
-fn Learner.is_worse_than_best(self, run_errors: [F64?]) -> Bool {
-  proved require run_errors.size == @task.target.size
-
-  claim result == @is_worse_than_best_spec(run_errors)
-
-  verdict_on(run_errors, @best_errors, @errors_to_beat, @tuning) == :worse
-}
-
-spec fn Learner.hides_worse_run_spec(self, run_errors: [F64?]) -> Bool {
-  opaque
-
-  @needs_baseline
-    and not @is_worse_than_best_spec(run_errors)
-    and @is_worse_than_best_spec(filled_from_recent(run_errors, @recents()))
-    and @had_worse_run_within(4)
-}
-
-internal spec fn Learner.had_worse_run_within(self, run_count: Int) -> Bool {
-  any at, past in @history {
-    at >= @history.size - run_count and @is_worse_than_best_spec(past)
-  }
-}
-
-internal spec fn Learner.has_to_repeat(self, trace: [F64?]) -> Bool {
-  @is_lead_in(trace) or @hides_worse_run_spec(@errors_for(trace))
-}
-
-// A gap doesn't show that an error has gone. So to end a row of worse runs, a run also has to pass
-// with the row's errors in its gaps. Those never make it worse, since the disturbance may be over.
-fn Learner.verdict_in_row(self, run_errors: [F64?]) -> Verdict {
-  proved require run_errors.size == @task.target.size
-
-  claim result == @verdict_in_row_spec(run_errors)
-
-  verdict = verdict_on(run_errors, @best_errors, @errors_to_beat, @tuning)
-  if @worse_runs == 0 or verdict is :partial | :worse { return verdict }
-  match verdict_on(@with_row_errors(run_errors), @best_errors, @errors_to_beat, @tuning) {
-    :better => verdict
-    :similar => :similar
-    :partial | :worse => :partial
-  }
-}
-
-fn Learner.with_row_errors(self, run_errors: [F64?]) -> List<F64?> {
-  proved require run_errors.size == @task.target.size
-
-  claim identical(result, @with_row_errors_spec(run_errors))
-
-  if @row_errors is some(earlier) { with_gaps_filled(run_errors, earlier) } else { run_errors }
-}
-
-// A run's errors, and where it has a gap, the last that was measured in the row of worse runs.
-spec fn Learner.with_row_errors_spec(self, run_errors: [F64?]) -> [F64?] {
-  earlier = @row_errors else return run_errors
-  range_list(0, min(run_errors.size, earlier.size)).map(at => run_errors[at] else earlier[at])
-}
-
-spec fn Learner.verdict_in_row_spec(self, run_errors: [F64?]) -> Verdict {
-  alone = verdict_on_spec(run_errors, @best_errors, @errors_to_beat, @tuning)
-  in_row =
-    verdict_on_spec(@with_row_errors_spec(run_errors), @best_errors, @errors_to_beat, @tuning)
-  if alone == :worse { return :worse }
-  if alone == :partial or in_row is :partial | :worse { return :partial }
-  if alone == :better and in_row == :better { :better } else { :similar }
-}
-
-// The outcome that a completed run has earned.
-spec fn Learner.outcome_of(self, run_errors: [F64?]) -> Outcome {
-  match @verdict_in_row_spec(run_errors) {
-    :worse if @worse_runs + 1 < @tuning.patience => :worse
-    _ if @needs_baseline => :baseline
-    :better | :similar if @commands == @best_commands => :baseline
-    :better => :improved
-    :similar => :steady
-    :partial => :partial
-    :worse => :retreated
-  }
-}
-
-// What a completed run leaves for later ones to be judged by. Only a run of the best commands
-// replaces an error to beat, and a gap never does.
-spec fn Learner.has_scored(self, before: Learner, run_errors: [F64?], outcome: Outcome) -> Bool {
-  is_score_kept = match outcome {
-    :baseline | :improved => is_filled_from(@errors_to_beat, run_errors, before.errors_to_beat)
-    :partial if before.worse_runs > 0 => identical(@errors_to_beat, before.errors_to_beat)
-    :steady | :partial => is_filled_from(@errors_to_beat, before.errors_to_beat, run_errors)
-    :worse | :retreated | :ignored => identical(@errors_to_beat, before.errors_to_beat)
-  }
-
-  worse_runs = match outcome {
-    :baseline | :improved | :steady | :retreated => 0
-    :partial | :ignored => before.worse_runs
-    :worse => before.worse_runs + 1
-  }
-
-  best_errors = if outcome is :baseline | :improved { run_errors } else { before.best_errors }
-  is_score_kept
-    and identical(@best_errors, best_errors)
-    and @needs_baseline == (outcome == :retreated or (outcome == :worse and before.needs_baseline))
-    and @worse_runs == worse_runs
-    and (if @row_errors is some(latest) {
-      identical(latest, before.with_row_errors_spec(run_errors))
-    })
-}
-
-fn Learner.score_best(edit self, run_errors: [F64?]) {
-  proved require are_valid_errors(run_errors, @task.target.size) and not @history.is_empty()
-
-  @needs_baseline = false
-  @best_errors = run_errors
-  @errors_to_beat = with_gaps_filled(run_errors, @errors_to_beat)
-  @end_row()
-}
-
-fn Learner.end_row(edit self) {
-  @worse_runs = 0
-  @row_errors = none
-}
-
-fn Learner.learn_from(edit self, run_errors: [F64?], recents: [Recent]) {
-  proved require are_valid_errors(run_errors, @task.target.size) and not @needs_baseline
-  proved require recents.size == @task.target.size
-
-  // Commands that may still be worse mustn't set the errors that they're judged by.
-  if @worse_runs == 0 {
-    @errors_to_beat = with_gaps_filled(@errors_to_beat, run_errors)
-  }
-
-  @commands = corrected(@task, @tuning, @commands, run_errors, recents)
-}
-
 // Restores the best commands and halves the gain. record does this when runs get worse. Call it
 // yourself if the commands are why a run was aborted, since an aborted run leaves them in place.
 pub fn Learner.retreat(edit self) {
@@ -518,12 +267,6 @@ pub fn Learner.retreat(edit self) {
   @tuning.gain /= 2.0
   @needs_baseline = true
   @end_row()
-}
-
-spec fn Learner.has_retreated_from(self, before: Learner) -> Bool {
-  identical(@commands, before.best_commands)
-    and identical(@best_commands, before.best_commands)
-    and identical(@tuning, Tuning { ..before.tuning, gain: before.tuning.gain / 2.0 })
 }
 
 // Changes the settings for later runs, and keeps what has been learned. But a gain other than the
@@ -553,75 +296,4 @@ pub fn Learner.report(self) -> List<Finding> {
 
   runs = @history.last_items(@tuning.report_runs)
   List.filled_by(@task.target.size, at => finding_of(runs.filter_map(past => past[at])))
-}
-
-spec fn Learner.reported_runs(self) -> [List<F64?>] {
-  @history[max(0, @history.size - @tuning.report_runs)..]
-}
-
-spec fn Learner.reported_errors(self, at: Int) -> [F64] {
-  @reported_runs().filter_map(past => past[at])
-}
-
-// These are for proved.stet, which can't name a private field.
-internal spec fn Learner.awaits_baseline(self) -> Bool { @needs_baseline }
-
-internal spec fn Learner.counts_every_sample(self) -> Bool { not @follows_abort }
-
-internal spec fn Learner.past_error(self, age: Int, at: Int) -> F64? {
-  recent.past_error(@history, age, at)
-}
-
-// Whether a sample is missing from a trace, and from so many completed runs before it.
-internal spec fn Learner.has_missed(self, trace: [F64?], at: Int, run_count: Int) -> Bool {
-  @counted_samples(trace).get(at) is some(none)
-    and @history.size >= run_count
-    and every age in 1..=run_count { @past_error(age, at) is none }
-}
-
-internal spec fn Learner.is_after_abort_of(self, twin: Learner) -> Bool {
-  twin.task.wraps and identical(self, Learner { ..twin, follows_abort: true })
-}
-
-internal spec fn Learner.has_to_beat(self, run_errors: [F64?]) -> Bool {
-  identical(@best_errors, run_errors) and not @needs_baseline
-}
-
-internal spec fn Learner.best_run_missed(self, at: Int) -> Bool {
-  @best_errors.get(at) is some(none)
-}
-
-internal spec fn Learner.is_in_row_after(self, run_errors: [F64?]) -> Bool {
-  (@row_errors is some(latest) and identical(latest, run_errors))
-    and not @needs_baseline
-    and @is_worse_than_best_spec(run_errors)
-}
-
-internal spec fn Learner.last_run_is_part_of(self, run_errors: [F64?]) -> Bool {
-  @history.last() is some(latest) and is_part_of(latest, run_errors)
-}
-
-internal spec fn Learner.is_worse_than_best_spec(self, run_errors: [F64?]) -> Bool {
-  verdict_on_spec(run_errors, @best_errors, @errors_to_beat, @tuning) == :worse
-}
-
-internal spec fn Learner.finds_machine_changed(self, trace: [F64?]) -> Bool {
-  @needs_baseline
-    and not @has_to_repeat(trace)
-    and @is_worse_than_best_spec(@filled_errors_for(trace))
-    and @worse_runs + 1 >= @tuning.patience
-}
-
-internal spec fn Learner.remembers_largest_of(self, gains: [F64]) -> Bool {
-  largest = @working_gain else return gains.is_empty()
-  gains.has(largest) and every gain in gains { gain.abs() <= largest.abs() }
-}
-
-internal spec fn Learner.has_held_since(self, before: Learner) -> Bool {
-  identical(@task, before.task)
-    and identical(@tuning, before.tuning)
-    and identical(@commands, before.commands)
-    and identical(@best_commands, before.best_commands)
-    and identical(@best_errors, before.best_errors)
-    and identical(@errors_to_beat, before.errors_to_beat)
 }

@@ -184,29 +184,3 @@ fn Snapshot.into_learner(take self, take task: Task) -> Learner {
     task,
   }
 }
-
-// These are for proved.stet, which can't name a private field.
-internal spec fn Learner.carries_on_from(self, saved: Learner) -> Bool {
-  identical(@last_error, saved.last_error) and identical(@snapshot(), Snapshot {
-    ..saved.snapshot(),
-    target: @task.target,
-    commands: @commands,
-    best_commands: @best_commands,
-  })
-}
-
-internal spec fn Learner.starts_afresh_from(self, saved: Learner) -> Bool {
-  identical(@commands, @best_commands)
-    and @errors_to_beat.all(error => error is none)
-    and @history.is_empty()
-    and @last_error is none
-    and @worse_runs == 0
-    and @needs_baseline
-    and identical(@tuning, Tuning {
-      ..saved.tuning,
-      gain: saved.working_gain else saved.tuning.gain,
-    })
-    and identical(@working_gain, saved.working_gain)
-    and @follows_abort == saved.follows_abort
-    and identical(@last_commands, saved.last_commands)
-}

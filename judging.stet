@@ -1,0 +1,159 @@
+// Judges a completed run, and acts on the verdict. specs/judging.stet has the rules for this.
+
+part of relearn
+
+// This never sees the trace, so a reading that was left out can't affect anything.
+fn Learner.record_errors(edit self, take run_errors: List<F64?>) -> Outcome {
+  proved require are_valid_errors(run_errors, @task.target.size)
+
+  recents = recents_of(@history, @carried_lately(), run_errors.size)
+  carried = @carried_into(run_errors)
+  is_inconclusive = carried.has(true) or @hides_worse_run(run_errors, recents)
+  filled = @with_lead_in(run_errors)
+
+  @follows_abort = false
+  if @task.wraps {
+    @last_commands = @commands
+    @carried_over.push(carried)
+    @carried_over.remove_range(0, max(0, @carried_over.size - recent_run_count))
+  }
+
+  @last_error = root_mean_square(run_errors)
+  @history.push(run_errors)
+  @history.remove_range(0, max(0, @history.size - @tuning.report_runs))
+  if is_inconclusive { :partial } else { @act_on(filled, recents) }
+}
+
+// Judges a run of the current commands, and then learns from it, waits or retreats.
+fn Learner.act_on(edit self, run_errors: [F64?], recents: [Recent]) -> Outcome {
+  proved require are_valid_errors(run_errors, @task.target.size) and not @history.is_empty()
+  proved require recents.size == @task.target.size
+
+  claim result == (old self).outcome_of(run_errors) and @has_scored(old self, run_errors, result)
+  claim if result is not :worse | :retreated {
+    is_correction(@commands, @task, @tuning, old @commands, run_errors, recents)
+  }
+
+  claim if is_nowhere_further(old @errors_to_beat, run_errors) { result != :improved }
+  claim if is_nowhere_further(run_errors, old @errors_to_beat) { result is not :worse | :retreated }
+
+  verdict = @verdict_in_row(run_errors)
+  if (@needs_baseline and verdict != :worse)
+      or (@commands == @best_commands and verdict is :better | :similar) {
+    @score_best(run_errors)
+    @learn_from(run_errors, recents)
+    return :baseline
+  }
+
+  match verdict {
+    :better => {
+      // The gain never passes the first one that worked, so that's the largest.
+      if @working_gain is none { @working_gain = @tuning.gain }
+      @best_commands = @commands
+      @score_best(run_errors)
+      @learn_from(run_errors, recents)
+      :improved
+    }
+    :similar => {
+      @end_row()
+      @learn_from(run_errors, recents)
+      :steady
+    }
+    :partial => {
+      // A row goes on, since this run may have missed the place that made the last one worse.
+      if @worse_runs > 0 { @row_errors = @with_row_errors(run_errors) }
+      @learn_from(run_errors, recents)
+      :partial
+    }
+    :worse if @worse_runs < @tuning.patience - 1 => {
+      @row_errors = @with_row_errors(run_errors)
+      @worse_runs += 1
+      :worse
+    }
+    :worse if @needs_baseline => {
+      // The best commands keep doing worse, so it's the machine that has changed. Holding runs to
+      // the old score would make every one of them worse from now on, and retreats may have left
+      // too little gain to learn the change.
+      if @working_gain is some(gain) { @tuning.gain = gain }
+      @score_best(run_errors)
+      @learn_from(run_errors, recents)
+      :baseline
+    }
+    :worse => {
+      @retreat()
+      :retreated
+    }
+  }
+}
+
+fn Learner.score_best(edit self, run_errors: [F64?]) {
+  proved require are_valid_errors(run_errors, @task.target.size) and not @history.is_empty()
+
+  @needs_baseline = false
+  @best_errors = run_errors
+  @errors_to_beat = with_gaps_filled(run_errors, @errors_to_beat)
+  @end_row()
+}
+
+fn Learner.end_row(edit self) {
+  @worse_runs = 0
+  @row_errors = none
+}
+
+fn Learner.learn_from(edit self, run_errors: [F64?], recents: [Recent]) {
+  proved require are_valid_errors(run_errors, @task.target.size) and not @needs_baseline
+  proved require recents.size == @task.target.size
+
+  // Commands that may still be worse mustn't set the errors that they're judged by.
+  if @worse_runs == 0 {
+    @errors_to_beat = with_gaps_filled(@errors_to_beat, run_errors)
+  }
+
+  @commands = corrected(@task, @tuning, @commands, run_errors, recents)
+}
+
+// A gap doesn't show that an error has gone. So to end a row of worse runs, a run also has to pass
+// with the row's errors in its gaps. Those never make it worse, since the disturbance may be over.
+fn Learner.verdict_in_row(self, run_errors: [F64?]) -> Verdict {
+  proved require run_errors.size == @task.target.size
+
+  claim result == @verdict_in_row_spec(run_errors)
+
+  verdict = verdict_on(run_errors, @best_errors, @errors_to_beat, @tuning)
+  if @worse_runs == 0 or verdict is :partial | :worse { return verdict }
+  match verdict_on(@with_row_errors(run_errors), @best_errors, @errors_to_beat, @tuning) {
+    :better => verdict
+    :similar => :similar
+    :partial | :worse => :partial
+  }
+}
+
+fn Learner.with_row_errors(self, run_errors: [F64?]) -> List<F64?> {
+  proved require run_errors.size == @task.target.size
+
+  claim identical(result, @with_row_errors_spec(run_errors))
+
+  if @row_errors is some(earlier) { with_gaps_filled(run_errors, earlier) } else { run_errors }
+}
+
+// Whether a run after a retreat only passes by missing the place where a recent one went wrong. As
+// the baseline, it would keep the old score there, and the next reading would cause another
+// retreat.
+fn Learner.hides_worse_run(self, run_errors: [F64?], recents: [Recent]) -> Bool {
+  proved require run_errors.size == @task.target.size and identical(recents, @recents())
+
+  claim result == @hides_worse_run_spec(run_errors)
+
+  @needs_baseline
+    and not @is_worse_than_best(run_errors)
+    and @is_worse_than_best(with_recent_errors(run_errors, recents))
+    and @history.last_items(recent_run_count).any(past => @is_worse_than_best(past))
+}
+
+fn Learner.is_worse_than_best(self, run_errors: [F64?]) -> Bool {
+  proved require run_errors.size == @task.target.size
+
+  claim result == @is_worse_than_best_spec(run_errors)
+
+  verdict_on(run_errors, @best_errors, @errors_to_beat, @tuning) == :worse
+}
