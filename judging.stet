@@ -29,13 +29,8 @@ fn Learner.act_on(edit self, run_errors: [F64?], recents: [Recent]) -> Outcome {
   proved require are_valid_errors(run_errors, @task.target.size) and not @history.is_empty()
   proved require recents.size == @task.target.size
 
-  claim result == (old self).outcome_of(run_errors) and @has_scored(old self, run_errors, result)
-  claim if result is not :worse | :retreated {
-    is_correction(@commands, @task, @tuning, old @commands, run_errors, recents)
-  }
-
-  claim if is_nowhere_further(old @errors_to_beat, run_errors) { result != :improved }
-  claim if is_nowhere_further(run_errors, old @errors_to_beat) { result is not :worse | :retreated }
+  claim @has_acted_on(old self, run_errors, recents, result)
+  claim (old self).has_evidence_for(run_errors, result)
 
   verdict = @verdict_in_row(run_errors)
   if (@needs_baseline and verdict != :worse)

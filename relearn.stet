@@ -146,98 +146,37 @@ pub fn Learner.new(take task: Task, tuning: Tuning) -> Learner fails TaskError |
 // Takes the result of running the current commands, and works out the next ones. If the task
 // wraps, the first delay samples after an aborted run show that run, so they count as missing.
 pub fn Learner.record(edit self, run: Run) -> Outcome fails TraceError {
-  claim fails == (run is :completed(trace) and not (old self).accepts(trace))
-  claim if fails { identical(self, old self) }
-  claim if run is :aborted {
-    identical(
-      self,
-      if @task.wraps { Learner { ..old self, follows_abort: true } } else { old self },
-    )
-  }
+  spec before = old self
 
-  claim if succeeds and run is :completed(_) { not @follows_abort }
+  // Only a bad trace is refused, and it changes nothing.
+  claim fails == (run is :completed(trace) and not before.accepts(trace))
+  claim if fails { identical(self, before) }
+
+  // An aborted run teaches nothing, and only leaves gaps in the next trace.
   claim if succeeds { (result == :ignored) == (run is :aborted) }
+  claim if run is :aborted { @has_only_noted_abort(before) }
+  claim if succeeds and run is :completed(_) { not @follows_abort }
 
-  // The best sequence is only ever replaced by one that was just run.
-  claim if succeeds {
-    identical(@best_commands, if result == :improved { old @commands } else { old @best_commands })
-  }
+  // The best commands and the gain only change for a reason, and patience decides a retreat.
+  claim if succeeds { @has_kept_best_unless_improved(before, result) }
+  claim if succeeds { @has_kept_first_working_gain(before, result) }
+  claim if succeeds { @has_changed_gain_only_when_due(before, run, result) }
+  claim if succeeds { @has_waited_out_patience(before, result) }
 
-  claim if succeeds and result == :retreated {
-    @has_retreated_from(old self) and old @worse_runs + 1 >= @tuning.patience
-  } else if succeeds and run is :completed(trace) and (old self).finds_machine_changed(trace) {
-    identical(@tuning, Tuning { ..old @tuning, gain: @working_gain else old @tuning.gain })
-  } else {
-    identical(@tuning, old @tuning)
-  }
-
-  claim if succeeds and result == :improved and old @working_gain is none {
-    identical(@working_gain, some(@tuning.gain))
-  } else {
-    identical(@working_gain, old @working_gain)
-  }
-
-  claim if succeeds and result == :worse {
-    identical(@commands, old @commands)
-      and @worse_runs == old @worse_runs + 1
-      and @worse_runs < @tuning.patience
-  }
-
-  // A run that has to be repeated only counts in the report and last_error.
-  claim if succeeds and run is :completed(trace) and (old self).has_to_repeat(trace) {
-    result == :partial and identical(self, Learner {
-      ..old self,
-      follows_abort: false,
-      last_error: @last_error,
-      history: @history,
-      last_commands: @last_commands,
-      carried_over: @carried_over,
-    })
-  }
-
-  claim if succeeds and run is :completed(_) {
-    identical(@last_commands, if @task.wraps { old @commands } else { old @last_commands })
-  }
-
-  claim if succeeds and run is :completed(trace) and @task.wraps {
-    @carried_over.last() is some(carried)
-      and carried.size == @tuning.delay
-      and every at, is_carried in carried {
-        is_carried == (old self).is_carried_over((old self).errors_for(trace), at)
+  // A completed run is remembered. Unless it has to be repeated, it's judged and learned from.
+  claim if succeeds and run is :completed(trace) {
+    @has_kept_for_report(before, trace)
+      and @has_kept_for_lead_ins(before, trace)
+      and if before.has_to_repeat(trace) {
+        result == :partial and @has_only_remembered_run(before)
+      } else {
+        @has_acted_on(before, before.filled_errors_for(trace), before.recents(), result)
       }
   }
 
-  claim if succeeds and run is :completed(trace) and not (old self).has_to_repeat(trace) {
-    spec run_errors = (old self).filled_errors_for(trace)
-    result == (old self).outcome_of(run_errors) and @has_scored(old self, run_errors, result)
-  }
-
-  claim if succeeds
-      and run is :completed(trace)
-      and not (old self).has_to_repeat(trace)
-      and result is not :worse | :retreated {
-    spec run_errors = (old self).filled_errors_for(trace)
-    is_correction(@commands, @task, @tuning, old @commands, run_errors, (old self).recents())
-  }
-
-  // Every completed run is kept for the report with its gaps, and only the oldest are forgotten.
+  // No run wins or loses without a sample to show for it.
   claim if succeeds and run is :completed(trace) {
-    @history.size == min(old @history.size + 1, @tuning.report_runs)
-      and identical(@history[@history.size - 1], (old self).errors_for(trace))
-      and identical(
-        @history[..@history.size - 1],
-        (old @history)[old @history.size + 1 - @history.size..],
-      )
-  }
-
-  // The best sequence never gives way to a run that was nowhere closer to the target, and a run
-  // that was nowhere further off never counts toward a retreat.
-  claim if succeeds and run is :completed(trace) {
-    spec missed_by = (old self).filled_errors_for(trace)
-    (if is_nowhere_further(old @errors_to_beat, missed_by) { result != :improved })
-      and if is_nowhere_further(missed_by, old @errors_to_beat) {
-        result is not :worse | :retreated
-      }
+    before.has_evidence_for(before.filled_errors_for(trace), result)
   }
 
   :completed(measured) = run else {

@@ -4,6 +4,28 @@
 
 part of relearn
 
+// A run gets the outcome that it has earned, and corrects the commands unless it was worse.
+spec fn Learner.has_acted_on(
+  self,
+  before: Learner,
+  run_errors: [F64?],
+  recents: [Recent],
+  outcome: Outcome,
+) -> Bool {
+  outcome == before.outcome_of(run_errors)
+    and @has_scored(before, run_errors, outcome)
+    and if outcome is not :worse | :retreated {
+      is_correction(@commands, @task, @tuning, before.commands, run_errors, recents)
+    }
+}
+
+// The best sequence never gives way to a run that was nowhere closer to the target, and a run that
+// was nowhere further off never counts toward a retreat.
+spec fn Learner.has_evidence_for(self, run_errors: [F64?], outcome: Outcome) -> Bool {
+  (if is_nowhere_further(@errors_to_beat, run_errors) { outcome != :improved })
+    and if is_nowhere_further(run_errors, @errors_to_beat) { outcome is not :worse | :retreated }
+}
+
 // The outcome that a completed run has earned.
 spec fn Learner.outcome_of(self, run_errors: [F64?]) -> Outcome {
   match @verdict_in_row_spec(run_errors) {
