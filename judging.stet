@@ -33,78 +33,79 @@ fn Learner.act_on(edit self, run_errors: [F64?], recents: [Recent]) -> Outcome {
   claim (old self).has_evidence_for(run_errors, result)
 
   verdict = @verdict_in_row(run_errors)
-  if (@needs_baseline and verdict != :worse)
-      or (@commands == @best_commands and verdict is :better | :similar) {
-    @score_best(run_errors)
-    @learn_from(run_errors, recents)
-    return :baseline
+  outcome = @outcome_of(verdict)
+  if outcome == :retreated {
+    @retreat()
+    return outcome
   }
 
-  match verdict {
-    :better => {
-      // The gain never passes the first one that worked, so that's the largest.
-      if @working_gain is none { @working_gain = @tuning.gain }
-      @best_commands = @commands
-      @score_best(run_errors)
-      @learn_from(run_errors, recents)
-      :improved
-    }
-    :similar => {
-      @end_row()
-      @learn_from(run_errors, recents)
-      :steady
-    }
-    :partial => {
-      // A row goes on, since this run may have missed the place that made the last one worse.
-      if @worse_runs > 0 { @row_errors = @with_row_errors(run_errors) }
-      @learn_from(run_errors, recents)
-      :partial
-    }
-    :worse if @worse_runs < @tuning.patience - 1 => {
-      @row_errors = @with_row_errors(run_errors)
-      @worse_runs += 1
-      :worse
-    }
-    :worse if @needs_baseline => {
-      // The best commands keep doing worse, so it's the machine that has changed. Holding runs to
-      // the old score would make every one of them worse from now on, and retreats may have left
-      // too little gain to learn the change.
-      if @working_gain is some(gain) { @tuning.gain = gain }
-      @score_best(run_errors)
-      @learn_from(run_errors, recents)
-      :baseline
-    }
-    :worse => {
-      @retreat()
-      :retreated
-    }
+  if outcome == :improved {
+    @best_commands = @commands
+
+    // The gain never passes the first one that worked, so that's the largest.
+    if @working_gain is none { @working_gain = @tuning.gain }
   }
+
+  // Retreats may have left too little gain to learn a change in the machine.
+  has_machine_changed = outcome == :baseline and verdict == :worse
+  if has_machine_changed and @working_gain is some(gain) { @tuning.gain = gain }
+
+  @update_scores(run_errors, outcome)
+  if outcome != :worse {
+    @commands = corrected(@task, @tuning, @commands, run_errors, recents)
+  }
+
+  outcome
 }
 
-fn Learner.score_best(edit self, run_errors: [F64?]) {
-  proved require are_valid_errors(run_errors, @task.target.size) and not @history.is_empty()
+fn Learner.outcome_of(self, verdict: Verdict) -> Outcome {
+  claim result == @outcome_of_spec(verdict)
 
-  @needs_baseline = false
-  @best_errors = run_errors
-  @errors_to_beat = with_gaps_filled(run_errors, @errors_to_beat)
-  @end_row()
+  if verdict == :worse and @worse_runs < @tuning.patience - 1 { return :worse }
+
+  // This includes a worse run. If the best commands keep doing worse, the machine has changed, and
+  // holding runs to the old score would make every one of them worse from now on.
+  if @needs_baseline { return :baseline }
+  if verdict == :worse { return :retreated }
+  if verdict == :partial { return :partial }
+  if @commands == @best_commands { return :baseline }
+  if verdict == :better { :improved } else { :steady }
+}
+
+// Updates what later runs are judged by: the errors to beat, and any row of worse runs.
+fn Learner.update_scores(edit self, run_errors: [F64?], outcome: Outcome) {
+  proved require are_valid_errors(run_errors, @task.target.size) and not @history.is_empty()
+  proved require if outcome == :worse {
+    @worse_runs < @tuning.patience and any error in @errors_to_beat { error is not none }
+  }
+
+  proved require if outcome is :steady | :partial { not @needs_baseline }
+
+  match outcome {
+    :baseline | :improved => {
+      @needs_baseline = false
+      @best_errors = run_errors
+      @errors_to_beat = with_gaps_filled(run_errors, @errors_to_beat)
+      @end_row()
+    }
+    :worse => {
+      @row_errors = @with_row_errors(run_errors)
+      @worse_runs += 1
+    }
+    // The row goes on, since this run may have missed the place that made the last one worse. And
+    // commands that may still be worse mustn't set the errors that they're judged by.
+    :partial if @worse_runs > 0 => @row_errors = @with_row_errors(run_errors)
+    :steady | :partial => {
+      @errors_to_beat = with_gaps_filled(@errors_to_beat, run_errors)
+      @end_row()
+    }
+    :retreated | :ignored => {}
+  }
 }
 
 fn Learner.end_row(edit self) {
   @worse_runs = 0
   @row_errors = none
-}
-
-fn Learner.learn_from(edit self, run_errors: [F64?], recents: [Recent]) {
-  proved require are_valid_errors(run_errors, @task.target.size) and not @needs_baseline
-  proved require recents.size == @task.target.size
-
-  // Commands that may still be worse mustn't set the errors that they're judged by.
-  if @worse_runs == 0 {
-    @errors_to_beat = with_gaps_filled(@errors_to_beat, run_errors)
-  }
-
-  @commands = corrected(@task, @tuning, @commands, run_errors, recents)
 }
 
 // A gap doesn't show that an error has gone. So to end a row of worse runs, a run also has to pass

@@ -12,7 +12,7 @@ spec fn Learner.has_acted_on(
   recents: [Recent],
   outcome: Outcome,
 ) -> Bool {
-  outcome == before.outcome_of(run_errors)
+  outcome == before.outcome_of_spec(before.verdict_in_row_spec(run_errors))
     and @has_scored(before, run_errors, outcome)
     and if outcome is not :worse | :retreated {
       is_correction(@commands, @task, @tuning, before.commands, run_errors, recents)
@@ -27,8 +27,8 @@ spec fn Learner.has_evidence_for(self, run_errors: [F64?], outcome: Outcome) -> 
 }
 
 // The outcome that a completed run has earned.
-spec fn Learner.outcome_of(self, run_errors: [F64?]) -> Outcome {
-  match @verdict_in_row_spec(run_errors) {
+spec fn Learner.outcome_of_spec(self, verdict: Verdict) -> Outcome {
+  match verdict {
     :worse if @worse_runs + 1 < @tuning.patience => :worse
     _ if @needs_baseline => :baseline
     :better | :similar if @commands == @best_commands => :baseline
