@@ -24,13 +24,14 @@ pub fn corrected(
   locks = task.locks()
   can_move = List.filled_by(length, at => {
     shows_in_run = task.wraps or at + tuning.delay < length
-    latest = if shifted[at] is none {
-      recents[(at + tuning.delay) % length]
+    command = commands[at]
+    is_held = if shifted[at] is some(error) {
+      is_pushed_against_limit(task, command, tuning.gain * error)
     } else {
-      Recent { error: shifted[at] }
+      is_held_in_gap(task, command, tuning.gain, recents[(at + tuning.delay) % length])
     }
 
-    shows_in_run and not locks[at] and not is_held(task, commands[at], tuning.gain, latest)
+    shows_in_run and not locks[at] and not is_held
   })
 
   // The error of a command that can't move never goes away. If smoothing spread it, it would push
@@ -58,12 +59,14 @@ fn shift_back(errors: [F64?], delay: Size, wraps: Bool) -> List<F64?> {
   })
 }
 
-// Whether a command is at a limit that the latest error of its own sample pushes against, or has
-// gone so long without a reading that nothing would stop it from drifting.
-fn is_held(task: Task, command: F64, gain: F64, latest: Recent) -> Bool {
-  if latest.is_lost { return true }
-  error = latest.error else return false
-  step = gain * error
+// Whether a command whose sample is missing has gone so long without a reading that nothing would
+// stop it from drifting, or is at a limit that its recent error pushes against.
+fn is_held_in_gap(task: Task, command: F64, gain: F64, recent: Recent) -> Bool {
+  recent.is_lost
+    or (recent.error is some(error) and is_pushed_against_limit(task, command, gain * error))
+}
+
+fn is_pushed_against_limit(task: Task, command: F64, step: F64) -> Bool {
   (command == task.high and step > 0.0) or (command == task.low and step < 0.0)
 }
 

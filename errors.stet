@@ -49,12 +49,10 @@ pub fn could_be_errors(errors: [F64?], length: Int) -> Bool {
     and errors.all(error => error is not some(known) or known.abs() <= 2.0 * max_magnitude)
 }
 
-pub fn with_gaps_filled(errors: [F64?], others: [F64?]) -> List<F64?> {
-  proved require errors.size == others.size
-
-  claim is_filled_from(result, errors, others)
-
-  List.filled_by(errors.size, at => errors[at] else others[at])
+// Asks the fallback for the error at each gap. It's a function, so that no caller has to build a
+// list.
+pub inline fn with_gaps_filled(errors: [F64?], fallback: fn(Int) -> F64?) -> List<F64?> {
+  List.filled_by(errors.size, at => errors[at] else fallback(at))
 }
 
 pub spec fn is_valid_trace(measured: [F64?], length: Int) -> Bool {

@@ -85,7 +85,7 @@ fn Learner.update_scores(edit self, run_errors: [F64?], outcome: Outcome) {
     :baseline | :improved => {
       @needs_baseline = false
       @best_errors = run_errors
-      @errors_to_beat = with_gaps_filled(run_errors, @errors_to_beat)
+      @errors_to_beat = with_gaps_filled(run_errors, at => @errors_to_beat[at])
       @end_row()
     }
     :worse => {
@@ -96,7 +96,7 @@ fn Learner.update_scores(edit self, run_errors: [F64?], outcome: Outcome) {
     // commands that may still be worse mustn't set the errors that they're judged by.
     :partial if @worse_runs > 0 => @row_errors = @with_row_errors(run_errors)
     :steady | :partial => {
-      @errors_to_beat = with_gaps_filled(@errors_to_beat, run_errors)
+      @errors_to_beat = with_gaps_filled(@errors_to_beat, at => run_errors[at])
       @end_row()
     }
     :retreated | :ignored => {}
@@ -129,7 +129,11 @@ fn Learner.with_row_errors(self, run_errors: [F64?]) -> List<F64?> {
 
   claim identical(result, @with_row_errors_spec(run_errors))
 
-  if @row_errors is some(earlier) { with_gaps_filled(run_errors, earlier) } else { run_errors }
+  if @row_errors is some(earlier) {
+    with_gaps_filled(run_errors, at => earlier[at])
+  } else {
+    run_errors
+  }
 }
 
 // Whether a run after a retreat only passes by missing the place where a recent one went wrong. As
@@ -142,7 +146,7 @@ fn Learner.hides_worse_run(self, run_errors: [F64?], recents: [Recent]) -> Bool 
 
   @needs_baseline
     and not @is_worse_than_best(run_errors)
-    and @is_worse_than_best(with_recent_errors(run_errors, recents))
+    and @is_worse_than_best(with_gaps_filled(run_errors, at => recents[at].error))
     and @history.last_items(recent_run_count).any(past => @is_worse_than_best(past))
 }
 

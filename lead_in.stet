@@ -31,10 +31,7 @@ fn Learner.with_lead_in(self, run_errors: [F64?]) -> List<F64?> {
   claim are_valid_errors(result, @task.target.size)
 
   if not @follows_lead_in() or @is_worse_than_best(run_errors) { return run_errors }
-  List.filled_by(
-    run_errors.size,
-    at => run_errors[at] else own_error(@history, @carried_over, 1, at),
-  )
+  with_gaps_filled(run_errors, at => own_error(@history, @carried_over, 1, at))
 }
 
 fn Learner.follows_lead_in(self) -> Bool {

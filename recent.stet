@@ -35,14 +35,6 @@ pub fn own_error(history: [List<F64?>], carried_over: [List<Bool>], age: Size, a
   try run.get(at)
 }
 
-pub fn with_recent_errors(errors: [F64?], recents: [Recent]) -> List<F64?> {
-  proved require errors.size == recents.size
-
-  claim identical(result, filled_from_recent(errors, recents))
-
-  List.filled_by(errors.size, at => errors[at] else recents[at].error)
-}
-
 pub spec fn filled_from_recent(errors: [F64?], recents: [Recent]) -> [F64?] {
   range_list(0, min(errors.size, recents.size)).map(at => errors[at] else recents[at].error)
 }

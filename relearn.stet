@@ -16,7 +16,6 @@ import ./errors {
 import ./findings { finding_of }
 import ./recent {
   Recent, filled_from_recent, own_error, recents_of_spec, recents_of, recent_run_count,
-  with_recent_errors,
 }
 import ./scoring {
   Verdict, is_nowhere_further, verdict_on, root_mean_square, typical_size, verdict_on_spec,
