@@ -6,27 +6,29 @@ part of relearn
 fn Learner.record_errors(edit self, take run_errors: List<F64?>) -> Outcome {
   proved require are_valid_errors(run_errors, @task.target.size)
 
-  recents = recents_of(@history, @carried_lately(), run_errors.size)
-  carried = @carried_into(run_errors)
-  is_inconclusive = carried.has(true) or @hides_worse_run(run_errors, recents)
+  // These all read the runs before this one, so they have to come before it's remembered.
+  recents = recents_of(@history, @has_lead_ins(), run_errors.size)
+  carried_over = @carried_into(run_errors)
+  has_to_repeat = carried_over.has(true) or @hides_worse_run(run_errors, recents)
   filled = @with_lead_in(run_errors)
 
-  @follows_abort = false
-  if @task.wraps {
-    @last_commands = @commands
-    @carried_over.push(carried)
-    @carried_over.remove_range(0, max(0, @carried_over.size - recent_run_count))
-  }
+  @remember(run_errors, carried_over)
+  if has_to_repeat { :partial } else { @act_on(filled, recents) }
+}
 
+// Makes a completed run of the current commands the latest one.
+fn Learner.remember(edit self, take run_errors: List<F64?>, take carried_over: List<Bool>) {
+  proved require are_valid_errors(run_errors, @task.target.size)
+
+  @follows_abort = false
   @last_error = root_mean_square(run_errors)
-  @history.push(run_errors)
-  @history.remove_range(0, max(0, @history.size - @tuning.report_runs))
-  if is_inconclusive { :partial } else { @act_on(filled, recents) }
+  if @task.wraps { @last_commands = @commands }
+  @history.add(run_errors, if @task.wraps { carried_over } else { none }, @tuning.report_runs)
 }
 
 // Judges a run of the current commands, and then learns from it, waits or retreats.
 fn Learner.act_on(edit self, run_errors: [F64?], recents: [Recent]) -> Outcome {
-  proved require are_valid_errors(run_errors, @task.target.size) and not @history.is_empty()
+  proved require are_valid_errors(run_errors, @task.target.size) and not @history.errors.is_empty()
   proved require recents.size == @task.target.size
 
   claim @has_acted_on(old self, run_errors, recents, result)
@@ -74,7 +76,7 @@ fn Learner.outcome_of(self, verdict: Verdict) -> Outcome {
 
 // Updates what later runs are judged by: the errors to beat, and any row of worse runs.
 fn Learner.update_scores(edit self, run_errors: [F64?], outcome: Outcome) {
-  proved require are_valid_errors(run_errors, @task.target.size) and not @history.is_empty()
+  proved require are_valid_errors(run_errors, @task.target.size) and not @history.errors.is_empty()
   proved require if outcome == :worse {
     @worse_runs < @tuning.patience and any error in @errors_to_beat { error is not none }
   }
@@ -147,7 +149,7 @@ fn Learner.hides_worse_run(self, run_errors: [F64?], recents: [Recent]) -> Bool 
   @needs_baseline
     and not @is_worse_than_best(run_errors)
     and @is_worse_than_best(with_gaps_filled(run_errors, at => recents[at].error))
-    and @history.last_items(recent_run_count).any(past => @is_worse_than_best(past))
+    and @history.errors.last_items(recent_run_count).any(past => @is_worse_than_best(past))
 }
 
 fn Learner.is_worse_than_best(self, run_errors: [F64?]) -> Bool {

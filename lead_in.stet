@@ -9,6 +9,9 @@ internal fn Learner.overlap(self) -> Size {
   if @task.wraps { @tuning.delay } else { 0 }
 }
 
+// Once the delay has been retuned to 0, earlier lead-ins count as ordinary runs.
+internal fn Learner.has_lead_ins(self) -> Bool { @overlap() > 0 }
+
 // Says for each sample of the overlap whether its reading is carried over.
 fn Learner.carried_into(self, run_errors: [F64?]) -> List<Bool> {
   proved require run_errors.size == @task.target.size
@@ -30,17 +33,19 @@ fn Learner.with_lead_in(self, run_errors: [F64?]) -> List<F64?> {
   claim identical(result, @with_lead_in_spec(run_errors))
   claim are_valid_errors(result, @task.target.size)
 
-  if not @follows_lead_in() or @is_worse_than_best(run_errors) { return run_errors }
-  with_gaps_filled(run_errors, at => own_error(@history, @carried_over, 1, at))
+  lead_in = @lead_in() else return run_errors
+  if @is_worse_than_best(run_errors) { return run_errors }
+  with_gaps_filled(run_errors, at => lead_in.own_error_at(at))
 }
 
-fn Learner.follows_lead_in(self) -> Bool {
-  @carried_lately().last()?.has(true) == true and @last_commands == @commands
-}
-
-// Once the delay has been retuned to 0, earlier lead-ins count as ordinary runs.
-fn Learner.carried_lately(self) -> [List<Bool>] {
-  if @overlap() > 0 { @carried_over } else { [] }
+// The last completed run, if it was a lead-in for the current commands.
+fn Learner.lead_in(self) -> PastRun? {
+  latest = try @history.past_run(1)
+  if @has_lead_ins() and latest.was_lead_in() and @last_commands == @commands {
+    latest
+  } else {
+    none
+  }
 }
 
 spec fn Learner.with_lead_in_spec(self, run_errors: [F64?]) -> [F64?] {
@@ -55,13 +60,13 @@ spec fn Learner.with_lead_in_spec(self, run_errors: [F64?]) -> [F64?] {
         and @last_commands == @commands)
   }
 
-  if not @follows_lead_in() or @is_worse_than_best_spec(run_errors) { return run_errors }
-  range_list(0, run_errors.size)
-    .map(at => run_errors[at] else own_error(@history, @carried_over, 1, at))
+  lead_in = @lead_in() else return run_errors
+  if @is_worse_than_best_spec(run_errors) { return run_errors }
+  range_list(0, run_errors.size).map(at => run_errors[at] else lead_in.own_error_at(at))
 }
 
 internal spec fn Learner.has_own_reading(self, at: Int) -> Bool {
-  own_error(@history, @carried_over, 1, at) is not none
+  @history.past_run(1) is some(latest) and latest.own_error_at(at) is not none
 }
 
 spec fn Learner.is_carried_over(self, run_errors: [F64?], at: Int) -> Bool {

@@ -14,9 +14,8 @@ import ./errors {
   is_valid_trace, with_gaps_before, with_gaps_filled,
 }
 import ./findings { finding_of }
-import ./recent {
-  Recent, filled_from_recent, own_error, recents_of_spec, recents_of, recent_run_count,
-}
+import ./history { History, PastRun, recent_run_count }
+import ./recent { Recent, filled_from_recent, recents_of, recents_of_spec }
 import ./scoring {
   Verdict, is_nowhere_further, verdict_on, root_mean_square, typical_size, verdict_on_spec,
 }
@@ -77,13 +76,10 @@ pub type Learner {
   errors_to_beat: List<F64?>,
   // During a row of worse runs, the latest error at each sample since the row began.
   row_errors: List<F64?>? = none,
-  // The errors of the latest completed runs, oldest first.
-  history: List<List<F64?>> = [],
+  history: History = History(),
   // If the task wraps, the commands of the last completed run. Any that aren't known are left out,
   // and count as having changed.
   last_commands: List<F64>,
-  // If the task wraps, which readings were carried over in each of the last four completed runs.
-  carried_over: List<List<Bool>> = [],
 }
   claim @task.is_valid() and @tuning.is_valid(@task.target.size)
   claim if @working_gain is some(gain) { is_usable(gain) and is_no_stronger(@tuning.gain, gain) }
@@ -92,8 +88,8 @@ pub type Learner {
   claim if @needs_baseline { identical(@commands, @best_commands) }
   claim if @row_errors is some(latest) { are_valid_errors(latest, @task.target.size) }
   claim @errors_to_beat.size == @task.target.size and is_part_of(@best_errors, @errors_to_beat)
-  claim every past in @history { are_valid_errors(past, @task.target.size) }
-  claim if @history.last() is some(latest) {
+  claim every past in @history.errors { are_valid_errors(past, @task.target.size) }
+  claim if @history.errors.last() is some(latest) {
     identical(@last_error, some(typical_size(latest.filter_map(error => error))))
   } else {
     @last_error is none
@@ -101,7 +97,7 @@ pub type Learner {
   claim if @errors_to_beat.all(error => error is none) {
     @needs_baseline and @worse_runs == 0
   } else {
-    not @history.is_empty()
+    not @history.errors.is_empty()
       and are_valid_errors(@best_errors, @task.target.size)
       and are_valid_errors(@errors_to_beat, @task.target.size)
   }
@@ -120,7 +116,7 @@ pub fn Learner.new(take task: Task, tuning: Tuning) -> Learner fails TaskError |
   // Before the first run, nothing counts as measured.
   claim if succeeds {
     result.errors_to_beat.all(error => error is none)
-      and result.history.is_empty()
+      and result.history.errors.is_empty()
       and result.last_error is none
       and result.worse_runs == 0
       and result.needs_baseline
@@ -232,6 +228,6 @@ pub fn Learner.report(self) -> List<Finding> {
     (finding is :unknown) == (@reported_runs().count(past => past[at] is not none) < 5)
   }
 
-  runs = @history.last_items(@tuning.report_runs)
+  runs = @history.errors.last_items(@tuning.report_runs)
   List.filled_by(@task.target.size, at => finding_of(runs.filter_map(past => past[at])))
 }

@@ -67,7 +67,7 @@ test "the report covers only the latest runs, and older ones are forgotten" {
   var learner = Learner(five_samples, usual)
   for _ in 0..20 { _ = record_off_by(edit learner, 2.0) }
   for _ in 0..5 { _ = record_off_by(edit learner, -1.0) }
-  expect learner.report()[0] == :noise(1.0) and learner.history.size == 8
+  expect learner.report()[0] == :noise(1.0) and learner.history.errors.size == 8
   learner.retune(Tuning { ..usual, report_runs: 5 })
   expect learner.report()[0] == :repeating(-1.0)
 }

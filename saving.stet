@@ -75,9 +75,9 @@ fn Learner.snapshot(self) -> Snapshot {
     best_errors: @best_errors,
     errors_to_beat: @errors_to_beat,
     row_errors: @row_errors,
-    history: @history,
+    history: @history.errors,
     last_commands: @last_commands,
-    carried_over: @carried_over,
+    carried_over: @history.carried_over,
   }
 }
 
@@ -178,9 +178,8 @@ fn Snapshot.into_learner(take self, take task: Task) -> Learner {
     best_errors: @best_errors,
     errors_to_beat: @errors_to_beat,
     row_errors: @row_errors,
-    history: @history,
+    history: History.from_saved(@history, @carried_over),
     last_commands: @last_commands,
-    carried_over: @carried_over,
     task,
   }
 }

@@ -13,7 +13,7 @@ internal spec fn Learner.past_error(self, age: Int, at: Int) -> F64? {
 // Whether a sample is missing from a trace, and from so many completed runs before it.
 internal spec fn Learner.has_missed(self, trace: [F64?], at: Int, run_count: Int) -> Bool {
   @counted_samples(trace).get(at) is some(none)
-    and @history.size >= run_count
+    and @history.errors.size >= run_count
     and every age in 1..=run_count { @past_error(age, at) is none }
 }
 
@@ -36,7 +36,7 @@ internal spec fn Learner.is_in_row_after(self, run_errors: [F64?]) -> Bool {
 }
 
 internal spec fn Learner.last_run_is_part_of(self, run_errors: [F64?]) -> Bool {
-  @history.last() is some(latest) and is_part_of(latest, run_errors)
+  @history.errors.last() is some(latest) and is_part_of(latest, run_errors)
 }
 
 internal spec fn Learner.remembers_largest_of(self, gains: [F64]) -> Bool {
@@ -65,7 +65,7 @@ internal spec fn Learner.carries_on_from(self, saved: Learner) -> Bool {
 internal spec fn Learner.starts_afresh_from(self, saved: Learner) -> Bool {
   identical(@commands, @best_commands)
     and @errors_to_beat.all(error => error is none)
-    and @history.is_empty()
+    and @history.errors.is_empty()
     and @last_error is none
     and @worse_runs == 0
     and @needs_baseline

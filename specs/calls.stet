@@ -50,16 +50,17 @@ spec fn Learner.has_waited_out_patience(self, before: Learner, outcome: Outcome)
 
 // Every completed run is kept with its gaps, and only the oldest are forgotten.
 spec fn Learner.has_kept_for_report(self, before: Learner, trace: [F64?]) -> Bool {
-  size = @history.size
-  size == min(before.history.size + 1, @tuning.report_runs)
-    and identical(@history[size - 1], before.errors_for(trace))
-    and identical(@history[..size - 1], before.history[before.history.size + 1 - size..])
+  kept = @history.errors
+  earlier = before.history.errors
+  kept.size == min(earlier.size + 1, @tuning.report_runs)
+    and identical(kept[kept.size - 1], before.errors_for(trace))
+    and identical(kept[..kept.size - 1], earlier[earlier.size + 1 - kept.size..])
 }
 
 // If the task wraps, the run's commands are kept, and so is which readings were carried over.
 spec fn Learner.has_kept_for_lead_ins(self, before: Learner, trace: [F64?]) -> Bool {
   if not @task.wraps { return identical(@last_commands, before.last_commands) }
-  carried = @carried_over.last() else return false
+  carried = @history.carried_over.last() else return false
   identical(@last_commands, before.commands)
     and carried.size == @tuning.delay
     and every at, is_carried in carried {
@@ -75,7 +76,6 @@ spec fn Learner.has_only_remembered_run(self, before: Learner) -> Bool {
     last_error: @last_error,
     history: @history,
     last_commands: @last_commands,
-    carried_over: @carried_over,
   })
 }
 
@@ -117,7 +117,7 @@ spec fn Learner.has_retreated_from(self, before: Learner) -> Bool {
 }
 
 spec fn Learner.reported_runs(self) -> [List<F64?>] {
-  @history[max(0, @history.size - @tuning.report_runs)..]
+  @history.errors[max(0, @history.errors.size - @tuning.report_runs)..]
 }
 
 spec fn Learner.reported_errors(self, at: Int) -> [F64] {

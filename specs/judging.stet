@@ -90,8 +90,8 @@ spec fn Learner.hides_worse_run_spec(self, run_errors: [F64?]) -> Bool {
 }
 
 internal spec fn Learner.had_worse_run_within(self, run_count: Int) -> Bool {
-  any at, past in @history {
-    at >= @history.size - run_count and @is_worse_than_best_spec(past)
+  any at, past in @history.errors {
+    at >= @history.errors.size - run_count and @is_worse_than_best_spec(past)
   }
 }
 
@@ -100,5 +100,5 @@ internal spec fn Learner.is_worse_than_best_spec(self, run_errors: [F64?]) -> Bo
 }
 
 internal spec fn Learner.recents(self) -> [Recent] {
-  recents_of_spec(@history, @carried_lately(), @task.target.size)
+  recents_of_spec(@history, @has_lead_ins(), @task.target.size)
 }
