@@ -18,6 +18,7 @@ pub fn sealed(version: u32, contents: [u8]) -> List<u8> {
     and envelope.contents == contents
 
   var saved = List<u8>()
+  saved.reserve_exact(header_size + contents.size + checksum_size)
   saved.put_le32(version)
   saved.put_le64(u64(contents.size))
   saved.extend(contents)

@@ -59,9 +59,11 @@ pub fn History.past_run(self, age: Size) -> PastRun? {
 
 pub fn PastRun.was_lead_in(self) -> Bool { @carried_over.has(true) }
 
+pub fn PastRun.is_carried_over(self, at: Int) -> Bool { @carried_over.get(at) == true }
+
 pub fn PastRun.error_at(self, at: Int) -> F64? { try @errors.get(at) }
 
 // The error that the run measured, unless other commands caused it.
 pub fn PastRun.own_error_at(self, at: Int) -> F64? {
-  if @carried_over.get(at) == true { none } else { @error_at(at) }
+  if @is_carried_over(at) { none } else { @error_at(at) }
 }

@@ -22,7 +22,7 @@ fn Learner.remember(edit self, take run_errors: List<F64?>, take carried_over: L
 
   @follows_abort = false
   @last_error = root_mean_square(run_errors)
-  if @task.wraps { @last_commands = @commands }
+  if @task.wraps { @last_commands = :known(@commands) }
   @history.add(run_errors, if @task.wraps { carried_over } else { none }, @tuning.report_runs)
 }
 

@@ -4,6 +4,22 @@
 
 part of relearn
 
+// The commands of the last completed run.
+type LastCommands =
+  // The task doesn't wrap, so they never show in another run.
+  | not_needed
+  // The learner came from a save that doesn't have them, so they all count as having changed.
+  | unknown
+  | known(List<F64>)
+
+fn Learner.last_command(self, at: Int) -> F64? {
+  if @last_commands is :known(commands) { commands.get(at) } else { none }
+}
+
+fn Learner.repeats_last_commands(self) -> Bool {
+  @last_commands is :known(commands) and commands == @commands
+}
+
 // How many of a run's samples show the run before.
 internal fn Learner.overlap(self) -> Size {
   if @task.wraps { @tuning.delay } else { 0 }
@@ -21,7 +37,7 @@ fn Learner.carried_into(self, run_errors: [F64?]) -> List<Bool> {
 
   start = @commands.size - @overlap()
   List.filled_by(@overlap(), at => {
-    run_errors[at] is not none and @last_commands.get(start + at) != @commands[start + at]
+    run_errors[at] is not none and @last_command(start + at) != @commands[start + at]
   })
 }
 
@@ -41,11 +57,7 @@ fn Learner.with_lead_in(self, run_errors: [F64?]) -> List<F64?> {
 // The last completed run, if it was a lead-in for the current commands.
 fn Learner.lead_in(self) -> PastRun? {
   latest = try @history.past_run(1)
-  if @has_lead_ins() and latest.was_lead_in() and @last_commands == @commands {
-    latest
-  } else {
-    none
-  }
+  if @has_lead_ins() and latest.was_lead_in() and @repeats_last_commands() { latest } else { none }
 }
 
 spec fn Learner.with_lead_in_spec(self, run_errors: [F64?]) -> [F64?] {
@@ -57,7 +69,7 @@ spec fn Learner.with_lead_in_spec(self, run_errors: [F64?]) -> [F64?] {
     identical(error, run_errors[at])
       or (identical(error, @past_error(1, at))
         and @has_own_reading(at)
-        and @last_commands == @commands)
+        and @repeats_last_commands())
   }
 
   lead_in = @lead_in() else return run_errors
@@ -71,7 +83,7 @@ internal spec fn Learner.has_own_reading(self, at: Int) -> Bool {
 
 spec fn Learner.is_carried_over(self, run_errors: [F64?], at: Int) -> Bool {
   cause = @commands.size + at - @tuning.delay
-  run_errors.get(at) is some(some(_)) and @last_commands.get(cause) != @commands.get(cause)
+  run_errors.get(at) is some(some(_)) and @last_command(cause) != @commands.get(cause)
 }
 
 internal spec fn Learner.is_lead_in(self, trace: [F64?]) -> Bool {
@@ -79,4 +91,4 @@ internal spec fn Learner.is_lead_in(self, trace: [F64?]) -> Bool {
 }
 
 // Whether the next run can't be a lead-in, whatever it measures.
-internal spec fn Learner.is_settled(self) -> Bool { @overlap() == 0 or @last_commands == @commands }
+internal spec fn Learner.is_settled(self) -> Bool { @overlap() == 0 or @repeats_last_commands() }

@@ -20,9 +20,9 @@ fn recent_at(history: History, has_lead_ins: Bool, at: Size) -> Recent {
   var error: F64? = none
   for age in 1..=recent_run_count {
     run = history.past_run(age) else return Recent { error }
-    if error is none { error = run.error_at(at) }
-    counted = if has_lead_ins { run.own_error_at(at) } else { run.error_at(at) }
-    if counted is not none { return Recent { error } }
+    measured = run.error_at(at) else continue
+    if error is none { error = measured }
+    if not (has_lead_ins and run.is_carried_over(at)) { return Recent { error } }
   }
 
   Recent { error, is_lost: true }

@@ -77,9 +77,7 @@ pub type Learner {
   // During a row of worse runs, the latest error at each sample since the row began.
   row_errors: List<F64?>? = none,
   history: History = History(),
-  // If the task wraps, the commands of the last completed run. Any that aren't known are left out,
-  // and count as having changed.
-  last_commands: List<F64>,
+  last_commands: LastCommands,
 }
   claim @task.is_valid() and @tuning.is_valid(@task.target.size)
   claim if @working_gain is some(gain) { is_usable(gain) and is_no_stronger(@tuning.gain, gain) }
@@ -100,6 +98,11 @@ pub type Learner {
     not @history.errors.is_empty()
       and are_valid_errors(@best_errors, @task.target.size)
       and are_valid_errors(@errors_to_beat, @task.target.size)
+  }
+  claim match @last_commands {
+    :not_needed => not @task.wraps
+    :unknown => @task.wraps
+    :known(last) => not last.is_empty()
   }
   claim @task.allows(@commands) and @task.allows(@best_commands)
   claim every method { identical(@task, old @task) }
@@ -130,7 +133,7 @@ pub fn Learner.new(take task: Task, tuning: Tuning) -> Learner fails TaskError |
   Learner {
     commands: task.first_commands,
     best_commands: task.first_commands,
-    last_commands: if task.wraps { task.first_commands } else { [] },
+    last_commands: if task.wraps { :known(task.first_commands) } else { :not_needed },
     best_errors: List<F64?>.filled(task.target.size, none),
     errors_to_beat: List<F64?>.filled(task.target.size, none),
     task,

@@ -76,7 +76,7 @@ fn Learner.snapshot(self) -> Snapshot {
     errors_to_beat: @errors_to_beat,
     row_errors: @row_errors,
     history: @history.errors,
-    last_commands: @last_commands,
+    last_commands: if @last_commands is :known(commands) { commands } else { [] },
     carried_over: @history.carried_over,
   }
 }
@@ -107,6 +107,10 @@ pub fn Learner.resume(saved: [u8], take task: Task) -> Learner fails TaskError |
 }
 
 // Whether a learner could be in this state without breaking its claims.
+//
+// Any last_commands and carried_over will do. They only decide which readings count, so nothing in
+// them is worked into a command or a score. Their lengths don't matter either: a missing command
+// counts as having changed, and a reading with no flag is the run's own.
 fn Snapshot.keeps_rules(self) -> Bool {
   @tuning.check(@target.size) catch _ { return false }
   if @working_gain is some(gain) {
@@ -150,6 +154,7 @@ fn Snapshot.into_learner(take self, take task: Task) -> Learner {
   proved require @keeps_rules()
   proved require task.is_valid() and task.target.size == @target.size and task.wraps == @wraps
 
+  last_commands = LastCommands.from_saved(@last_commands, @wraps)
   best_commands = task.fitted(@best_commands)
   if task.target != @target or best_commands != @best_commands {
     // The old scores no longer apply.
@@ -157,7 +162,7 @@ fn Snapshot.into_learner(take self, take task: Task) -> Learner {
       tuning: Tuning { ..@tuning, gain: @working_gain else @tuning.gain },
       commands: best_commands,
       best_commands,
-      last_commands: @last_commands,
+      last_commands,
       follows_abort: @follows_abort,
       working_gain: @working_gain,
       best_errors: List<F64?>.filled(task.target.size, none),
@@ -179,7 +184,12 @@ fn Snapshot.into_learner(take self, take task: Task) -> Learner {
     errors_to_beat: @errors_to_beat,
     row_errors: @row_errors,
     history: History.from_saved(@history, @carried_over),
-    last_commands: @last_commands,
+    last_commands,
     task,
   }
+}
+
+fn LastCommands.from_saved(take saved: List<F64>, wraps: Bool) -> LastCommands {
+  if not saved.is_empty() { return :known(saved) }
+  if wraps { :unknown } else { :not_needed }
 }

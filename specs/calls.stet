@@ -61,7 +61,7 @@ spec fn Learner.has_kept_for_report(self, before: Learner, trace: [F64?]) -> Boo
 spec fn Learner.has_kept_for_lead_ins(self, before: Learner, trace: [F64?]) -> Bool {
   if not @task.wraps { return identical(@last_commands, before.last_commands) }
   carried = @history.carried_over.last() else return false
-  identical(@last_commands, before.commands)
+  (@last_commands is :known(last) and identical(last, before.commands))
     and carried.size == @tuning.delay
     and every at, is_carried in carried {
       is_carried == before.is_carried_over(before.errors_for(trace), at)
