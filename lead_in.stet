@@ -21,7 +21,7 @@ fn Learner.repeats_last_commands(self) -> Bool {
 }
 
 // How many of a run's samples show the run before.
-internal fn Learner.overlap(self) -> Size {
+fn Learner.overlap(self) -> Size {
   if @task.wraps { @tuning.delay } else { 0 }
 }
 

@@ -3,7 +3,11 @@ test "the laws about the best run apply to a real session" {
   learner = Learner(task, Tuning { gain: 0.5, delay: 0 })
   expect worse_runs_bring_back_the_best(learner, [0.0, 0.0], [[5.0, none], [none, -5.0]])
   expect worse_runs_bring_back_the_best(learner, [0.0, none], [[5.0, 1.0], [-5.0, none]])
-  expect further_runs_never_displace_the_best(learner, [0.0, none], [[-0.1, 9.0], [-0.1, 1.0]]).0
+  expect further_runs_never_displace_the_best(
+    learner,
+    [0.0, none],
+    [[-0.1, 9.0], [-0.1, 1.0]],
+  ).is_best_kept
 }
 
 test "the law about gaps applies to a real session" {
