@@ -79,7 +79,7 @@ fn within_limits(task: Task, command: F64) -> F64 {
   proved require task.low <= task.high
 
   claim task.low <= result <= task.high
-  claim result == within_limits_spec(task, command)
+  claim identical(result, within_limits_spec(task, command))
 
   // NaN would pass through the clamp and reach the machine.
   if command.is_nan() { panic("inputs within max_magnitude can't overflow") }
@@ -100,7 +100,8 @@ pub spec fn is_correction(
   next.size == commands.size and tuning.smoothing >= 0 and every at, command in commands {
     if is_movable(task, tuning, commands, errors, recents, at)
         and smoothed_at(fixable, at, tuning.smoothing, task.wraps) is some(error) {
-      next[at] == within_limits_spec(task, command + capped(tuning.gain * error, tuning.max_move))
+      step = capped(tuning.gain * error, tuning.max_move)
+      identical(next[at], within_limits_spec(task, command + step))
     } else {
       identical(next[at], command)
     }

@@ -33,6 +33,14 @@ fn Learner.act_on(edit self, run_errors: [F64?], recents: [Recent]) -> Outcome {
 
   claim @has_acted_on(old self, run_errors, recents, result)
   claim (old self).has_evidence_for(run_errors, result)
+  claim @has_kept_best_unless_improved(old self, result)
+  claim @has_kept_first_working_gain(old self, result)
+  claim @has_changed_gain_only_when_due(
+    old self,
+    result,
+    (old self).uses_up_patience_after_retreat(run_errors),
+  )
+  claim @has_waited_out_patience(old self, result)
 
   verdict = @verdict_in_row(run_errors)
   outcome = @outcome_of(verdict)

@@ -17,7 +17,7 @@ import ./findings { finding_of }
 import ./history { History, PastRun, recent_run_count }
 import ./recent { Recent, filled_from_recent, recents_of, recents_of_spec }
 import ./scoring {
-  Verdict, is_nowhere_further, verdict_on, root_mean_square, typical_size, verdict_on_spec,
+  Verdict, is_nowhere_further, root_mean_square, typical_size, verdict_on, verdict_on_spec,
 }
 import ./task { is_usable }
 import ./tuning { is_no_stronger }
@@ -158,7 +158,10 @@ pub fn Learner.record(edit self, run: Run) -> Outcome fails TraceError {
   // The best commands and the gain only change for a reason, and patience decides a retreat.
   claim if succeeds { @has_kept_best_unless_improved(before, result) }
   claim if succeeds { @has_kept_first_working_gain(before, result) }
-  claim if succeeds { @has_changed_gain_only_when_due(before, run, result) }
+  claim if succeeds {
+    @has_changed_gain_only_when_due(before, result, before.finds_machine_changed(run))
+  }
+
   claim if succeeds { @has_waited_out_patience(before, result) }
 
   // A completed run is remembered. Unless it has to be repeated, it's judged and learned from.

@@ -21,7 +21,7 @@ pub fn Session.record(edit self, run: Run) -> Outcome {
 
   claim if succeeds {
     spec gain = @learner.tuning.gain
-    if run is :completed(trace) and start.finds_machine_changed(trace) and not @worked.is_empty() {
+    if start.finds_machine_changed(run) and not @worked.is_empty() {
       @worked.has(gain) and every other in @worked { other.abs() <= gain.abs() }
     } else {
       gain == if result == :retreated { start.tuning.gain / 2.0 } else { start.tuning.gain }

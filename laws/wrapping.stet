@@ -87,6 +87,10 @@ pub fn an_aborted_run_only_leaves_gaps(
   delay = twin.tuning.delay
   with_gaps = List.filled_by(trace.size, at => if at < delay { none } else { trace[at] })
   prove identical(learner.errors_for(trace), twin.errors_for(with_gaps))
+  prove learner.has_to_repeat(trace) == twin.has_to_repeat(with_gaps)
+  prove identical(learner.filled_errors_for(trace), twin.filled_errors_for(with_gaps))
   is_same_outcome = learner.record(:completed(trace)) == twin.record(:completed(with_gaps))
+  prove is_same_outcome and identical(learner.tuning, twin.tuning)
+  prove identical(learner.commands, twin.commands)
   proof_only(is_same_outcome and identical(learner, twin))
 }

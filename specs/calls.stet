@@ -23,12 +23,12 @@ spec fn Learner.has_kept_first_working_gain(self, before: Learner, outcome: Outc
 spec fn Learner.has_changed_gain_only_when_due(
   self,
   before: Learner,
-  run: Run,
   outcome: Outcome,
+  has_machine_changed: Bool,
 ) -> Bool {
   gain = if outcome == :retreated {
     before.tuning.gain / 2.0
-  } else if run is :completed(trace) and before.finds_machine_changed(trace) {
+  } else if has_machine_changed {
     @working_gain else before.tuning.gain
   } else {
     before.tuning.gain
@@ -51,21 +51,30 @@ spec fn Learner.has_waited_out_patience(self, before: Learner, outcome: Outcome)
 // Every completed run is kept with its gaps, and only the oldest are forgotten.
 spec fn Learner.has_kept_for_report(self, before: Learner, trace: [F64?]) -> Bool {
   kept = @history.errors
-  earlier = before.history.errors
-  kept.size == min(earlier.size + 1, @tuning.report_runs)
+  has_added_one(kept, before.history.errors, @tuning.report_runs)
     and identical(kept[kept.size - 1], before.errors_for(trace))
-    and identical(kept[..kept.size - 1], earlier[earlier.size + 1 - kept.size..])
 }
 
 // If the task wraps, the run's commands are kept, and so is which readings were carried over.
 spec fn Learner.has_kept_for_lead_ins(self, before: Learner, trace: [F64?]) -> Bool {
-  if not @task.wraps { return identical(@last_commands, before.last_commands) }
+  if not @task.wraps {
+    return identical(@last_commands, before.last_commands)
+      and @history.carried_over == before.history.carried_over
+  }
+
   carried = @history.carried_over.last() else return false
   (@last_commands is :known(last) and identical(last, before.commands))
+    and has_added_one(@history.carried_over, before.history.carried_over, 4)
     and carried.size == @tuning.delay
     and every at, is_carried in carried {
       is_carried == before.is_carried_over(before.errors_for(trace), at)
     }
+}
+
+// Whether a list is the earlier one with an item added, less its oldest items beyond the limit.
+spec fn has_added_one<T: Exact>(items: [T], earlier: [T], limit: Int) -> Bool {
+  0 < items.size == min(earlier.size + 1, limit)
+    and identical(items[..items.size - 1], earlier[earlier.size + 1 - items.size..])
 }
 
 // A run that has to be repeated changes neither the commands, the scores nor the gain.
@@ -103,11 +112,10 @@ internal spec fn Learner.has_to_repeat(self, trace: [F64?]) -> Bool {
   @is_lead_in(trace) or @hides_worse_run_spec(@errors_for(trace))
 }
 
-internal spec fn Learner.finds_machine_changed(self, trace: [F64?]) -> Bool {
-  @needs_baseline
+internal spec fn Learner.finds_machine_changed(self, run: Run) -> Bool {
+  run is :completed(trace)
     and not @has_to_repeat(trace)
-    and @is_worse_than_best_spec(@filled_errors_for(trace))
-    and @worse_runs + 1 >= @tuning.patience
+    and @uses_up_patience_after_retreat(@filled_errors_for(trace))
 }
 
 spec fn Learner.has_retreated_from(self, before: Learner) -> Bool {

@@ -26,6 +26,10 @@ spec fn Learner.has_evidence_for(self, run_errors: [F64?], outcome: Outcome) -> 
     and if is_nowhere_further(run_errors, @errors_to_beat) { outcome is not :worse | :retreated }
 }
 
+spec fn Learner.uses_up_patience_after_retreat(self, run_errors: [F64?]) -> Bool {
+  @needs_baseline and @is_worse_than_best_spec(run_errors) and @worse_runs + 1 >= @tuning.patience
+}
+
 // The outcome that a completed run has earned.
 spec fn Learner.outcome_of_spec(self, verdict: Verdict) -> Outcome {
   match verdict {
