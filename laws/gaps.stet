@@ -82,8 +82,6 @@ pub fn a_gap_never_frees_a_command_from_its_limit(
 
   prove if start.has_missed(trace, sample, age - 1) and start.past_error(age, sample) is not none {
     identical(start.recents()[sample].error, start.past_error(age, sample))
-  } by {
-    cases age
   }
 
   learner.record(:completed(trace))
