@@ -49,9 +49,12 @@ pub fn could_be_errors(errors: [F64?], length: Int) -> Bool {
     and errors.all(error => error is not some(known) or known.abs() <= 2.0 * max_magnitude)
 }
 
-// Asks the fallback for the error at each gap. It's a function, so that no caller has to build a
-// list.
+// The fallback gives the error for a gap. It's a function, so that no caller has to build a list.
 pub inline fn with_gaps_filled(errors: [F64?], fallback: fn(Int) -> F64?) -> List<F64?> {
+  claim result.size == errors.size and every at, error in result {
+    identical(error, if errors[at] is none { fallback(at) } else { errors[at] })
+  }
+
   List.filled_by(errors.size, at => errors[at] else fallback(at))
 }
 

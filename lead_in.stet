@@ -83,7 +83,8 @@ internal spec fn Learner.has_own_reading(self, at: Int) -> Bool {
 
 spec fn Learner.is_carried_over(self, run_errors: [F64?], at: Int) -> Bool {
   cause = @commands.size + at - @tuning.delay
-  run_errors.get(at) is some(some(_)) and @last_command(cause) != @commands.get(cause)
+  was_run = if @last_commands is :known(last) { last.get(cause) } else { none }
+  run_errors.get(at) is some(some(_)) and was_run != @commands.get(cause)
 }
 
 internal spec fn Learner.is_lead_in(self, trace: [F64?]) -> Bool {
