@@ -49,13 +49,12 @@ pub fn could_be_errors(errors: [F64?], length: Int) -> Bool {
     and errors.all(error => error is not some(known) or known.abs() <= 2.0 * max_magnitude)
 }
 
-// The fallback gives the error for a gap. It's a function, so that no caller has to build a list.
-pub inline fn with_gaps_filled(errors: [F64?], fallback: fn(Int) -> F64?) -> List<F64?> {
-  claim result.size == errors.size and every at, error in result {
-    identical(error, if errors[at] is none { fallback(at) } else { errors[at] })
-  }
+pub fn with_gaps_filled(errors: [F64?], others: [F64?]) -> List<F64?> {
+  proved require errors.size == others.size
 
-  List.filled_by(errors.size, at => errors[at] else fallback(at))
+  claim is_filled_from(result, errors, others)
+
+  List.filled_by(errors.size, at => errors[at] else others[at])
 }
 
 pub spec fn is_valid_trace(measured: [F64?], length: Int) -> Bool {

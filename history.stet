@@ -3,14 +3,12 @@
 // How many runs count as recent, and so speak for a sample that the next run misses.
 pub const recent_run_count = 4
 
-// The lists are laid out as a save has them, so that saving copies nothing. Both end with the
-// latest run, and only this module matches them up. Use past_run to get all that's known of one
-// run.
+// The lists are laid out as a save has them, so that saving doesn't copy them. Both end with the
+// latest run, and only past_run matches them up.
 pub type History {
   // The errors of each run, oldest first.
   pub readonly errors: List<List<F64?>>,
-  // This only covers the recent runs of a task that wraps, and saves before version 3 don't have
-  // it.
+  // This only covers the recent runs of a task that wraps. Saves before version 3 don't have it.
   pub readonly carried_over: List<List<Bool>>,
 }
 
@@ -66,4 +64,8 @@ pub fn PastRun.error_at(self, at: Int) -> F64? { try @errors.get(at) }
 // The error that the run measured, unless other commands caused it.
 pub fn PastRun.own_error_at(self, at: Int) -> F64? {
   if @is_carried_over(at) { none } else { @error_at(at) }
+}
+
+pub fn PastRun.own_errors(self) -> List<F64?> {
+  List.filled_by(@errors.size, at => @own_error_at(at))
 }

@@ -3,17 +3,24 @@
 part of relearn
 
 // This never sees the trace, so a reading that was left out can't affect anything.
+//
+// It has to read all that it needs from the past runs before it calls remember, or it would take
+// this run for one of them.
 fn Learner.record_errors(edit self, take run_errors: List<F64?>) -> Outcome {
   proved require are_valid_errors(run_errors, @task.target.size)
 
-  // These all read the runs before this one, so they have to come before it's remembered.
-  recents = recents_of(@history, @has_lead_ins(), run_errors.size)
+  // A lead-in isn't judged.
   carried_over = @carried_into(run_errors)
-  has_to_repeat = carried_over.has(true) or @hides_worse_run(run_errors, recents)
-  filled = @with_lead_in(run_errors)
+  if carried_over.has(true) {
+    @remember(run_errors, carried_over)
+    return :partial
+  }
 
+  recents = recents_of(@history, @has_lead_ins(), run_errors.size)
+  is_held_up = @hides_worse_run(run_errors, recents)
+  filled = @with_lead_in(run_errors)
   @remember(run_errors, carried_over)
-  if has_to_repeat { :partial } else { @act_on(filled, recents) }
+  if is_held_up { :partial } else { @act_on(filled, recents) }
 }
 
 // Makes a completed run of the current commands the latest one.
@@ -44,6 +51,12 @@ fn Learner.act_on(edit self, run_errors: [F64?], recents: [Recent]) -> Outcome {
 
   verdict = @verdict_in_row(run_errors)
   outcome = @outcome_of(verdict)
+  if outcome == :worse {
+    @row_errors = @with_row_errors(run_errors)
+    @worse_runs += 1
+    return outcome
+  }
+
   if outcome == :retreated {
     @retreat()
     return outcome
@@ -61,10 +74,7 @@ fn Learner.act_on(edit self, run_errors: [F64?], recents: [Recent]) -> Outcome {
   if has_machine_changed and @working_gain is some(gain) { @tuning.gain = gain }
 
   @update_scores(run_errors, outcome)
-  if outcome != :worse {
-    @commands = corrected(@task, @tuning, @commands, run_errors, recents)
-  }
-
+  @commands = corrected(@task, @tuning, @commands, run_errors, recents)
   outcome
 }
 
@@ -82,34 +92,26 @@ fn Learner.outcome_of(self, verdict: Verdict) -> Outcome {
   if verdict == :better { :improved } else { :steady }
 }
 
-// Updates what later runs are judged by: the errors to beat, and any row of worse runs.
+// Takes a run that's about to be learned from, and updates what later runs are judged by.
 fn Learner.update_scores(edit self, run_errors: [F64?], outcome: Outcome) {
   proved require are_valid_errors(run_errors, @task.target.size) and not @history.errors.is_empty()
-  proved require if outcome == :worse {
-    @worse_runs < @tuning.patience and any error in @errors_to_beat { error is not none }
-  }
-
   proved require if outcome is :steady | :partial { not @needs_baseline }
 
   match outcome {
     :baseline | :improved => {
       @needs_baseline = false
       @best_errors = run_errors
-      @errors_to_beat = with_gaps_filled(run_errors, at => @errors_to_beat[at])
+      @errors_to_beat = with_gaps_filled(run_errors, @errors_to_beat)
       @end_row()
-    }
-    :worse => {
-      @row_errors = @with_row_errors(run_errors)
-      @worse_runs += 1
     }
     // The row goes on, since this run may have missed the place that made the last one worse. And
     // commands that may still be worse mustn't set the errors that they're judged by.
     :partial if @worse_runs > 0 => @row_errors = @with_row_errors(run_errors)
     :steady | :partial => {
-      @errors_to_beat = with_gaps_filled(@errors_to_beat, at => run_errors[at])
+      @errors_to_beat = with_gaps_filled(@errors_to_beat, run_errors)
       @end_row()
     }
-    :retreated | :ignored => {}
+    :worse | :retreated | :ignored => {}
   }
 }
 
@@ -139,11 +141,7 @@ fn Learner.with_row_errors(self, run_errors: [F64?]) -> List<F64?> {
 
   claim identical(result, @with_row_errors_spec(run_errors))
 
-  if @row_errors is some(earlier) {
-    with_gaps_filled(run_errors, at => earlier[at])
-  } else {
-    run_errors
-  }
+  if @row_errors is some(earlier) { with_gaps_filled(run_errors, earlier) } else { run_errors }
 }
 
 // Whether a run after a retreat only passes by missing the place where a recent one went wrong. As
@@ -156,7 +154,7 @@ fn Learner.hides_worse_run(self, run_errors: [F64?], recents: [Recent]) -> Bool 
 
   @needs_baseline
     and not @is_worse_than_best(run_errors)
-    and @is_worse_than_best(with_gaps_filled(run_errors, at => recents[at].error))
+    and @is_worse_than_best(with_gaps_filled(run_errors, recents.map(recent => recent.error)))
     and @history.errors.last_items(recent_run_count).any(past => @is_worse_than_best(past))
 }
 

@@ -51,7 +51,7 @@ fn Learner.with_lead_in(self, run_errors: [F64?]) -> List<F64?> {
 
   lead_in = @lead_in() else return run_errors
   if @is_worse_than_best(run_errors) { return run_errors }
-  with_gaps_filled(run_errors, at => lead_in.own_error_at(at))
+  with_gaps_filled(run_errors, lead_in.own_errors())
 }
 
 // The last completed run, if it was a lead-in for the current commands.

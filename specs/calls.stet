@@ -51,30 +51,29 @@ spec fn Learner.has_waited_out_patience(self, before: Learner, outcome: Outcome)
 // Every completed run is kept with its gaps, and only the oldest are forgotten.
 spec fn Learner.has_kept_for_report(self, before: Learner, trace: [F64?]) -> Bool {
   kept = @history.errors
-  has_added_one(kept, before.history.errors, @tuning.report_runs)
+  earlier = before.history.errors
+  kept.size == min(earlier.size + 1, @tuning.report_runs)
+    and identical(kept[..kept.size - 1], earlier[earlier.size + 1 - kept.size..])
     and identical(kept[kept.size - 1], before.errors_for(trace))
 }
 
-// If the task wraps, the run's commands are kept, and so is which readings were carried over.
+// If the task wraps, the run's commands are kept, and so is which readings were carried over in
+// each of the last four runs.
 spec fn Learner.has_kept_for_lead_ins(self, before: Learner, trace: [F64?]) -> Bool {
+  kept = @history.carried_over
+  earlier = before.history.carried_over
   if not @task.wraps {
-    return identical(@last_commands, before.last_commands)
-      and @history.carried_over == before.history.carried_over
+    return identical(@last_commands, before.last_commands) and kept == earlier
   }
 
-  carried = @history.carried_over.last() else return false
+  carried = kept.last() else return false
   (@last_commands is :known(last) and identical(last, before.commands))
-    and has_added_one(@history.carried_over, before.history.carried_over, 4)
+    and kept.size == min(earlier.size + 1, 4)
+    and identical(kept[..kept.size - 1], earlier[earlier.size + 1 - kept.size..])
     and carried.size == @tuning.delay
     and every at, is_carried in carried {
       is_carried == before.is_carried_over(before.errors_for(trace), at)
     }
-}
-
-// Whether a list is the earlier one with an item added, less its oldest items beyond the limit.
-spec fn has_added_one<T: Exact>(items: [T], earlier: [T], limit: Int) -> Bool {
-  0 < items.size == min(earlier.size + 1, limit)
-    and identical(items[..items.size - 1], earlier[earlier.size + 1 - items.size..])
 }
 
 // A run that has to be repeated changes neither the commands, the scores nor the gain.
