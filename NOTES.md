@@ -1,4 +1,5 @@
 # Notes
+README.md explains the terms. Besides those, a sample's *recent error* is the latest one measured there in the four completed runs before the one that I'm recording, and a *row* is the worse runs that `worse_runs` counts.
 
 ## Rules that must always hold
 1. The commands always have the length that I started with, and each is within my limits.
@@ -21,7 +22,7 @@
 ### Corrections
 - Smoothing uses triangular weights, such as 1 2 3 2 1, shared among the samples that were measured.
 - A command that's locked, or is at a limit that its own error pushes against, stays as it is, and its error isn't spread to its neighbors.
-- A move is cut to `max_move` before it's added to the command. So if `max_move` is under half the gap to the next F64, that command never moves.
+- `max_move` has to be above 0. Each move is cut to it on its own, after smoothing, and the rest is dropped. Runs are still judged and reported by their whole errors. If `max_move` is under half the gap to the next F64, that command never moves.
 - Unless the task wraps, the last `delay` commands never change, and the first `delay` errors correct nothing.
 
 ### Scores
@@ -33,15 +34,16 @@
 ### Rows of worse runs, and the gain
 - A `:partial` run, an aborted run or retuning doesn't break a row of worse runs. If `patience` is lowered to their number or below, the next worse run uses it up.
 - During a row, a run is judged again with its gaps filled by the row's latest errors. If that's worse, the run is `:partial`, and unless that's better, it isn't `:improved`. So if the place that went wrong is never measured again, learning goes on, but the best stays as it is until a retreat. No error from a row becomes a stand-in.
-- A row just after a retreat is different: the first completed run that isn't worse ends it as the `:baseline`, unless it's a lead-in or recent errors make it `:partial`.
+- Any retreat ends a row, including one that I call. The first completed run after it that isn't worse or a lead-in is the `:baseline`, and ends any new row. But that run is `:partial` if it would be worse with its gaps filled by recent errors, and one of the four completed runs before it is worse too, both by the current score and tuning. It then changes as little as a lead-in does, and the next run is still just after the retreat.
+- When the machine has changed, that run's own correction uses the gain that comes back. A drift that's too slow to make runs worse doesn't bring it back.
 - Retuning with the current gain doesn't count as setting it, so a larger one that worked can still come back. 0 and -0 are the same gain.
 
 ### Gaps and tasks that wrap
-- Every completed run counts among the four that give recent errors, and in the report, even one that was worse or came before a retreat. An aborted run doesn't.
+- Every completed run counts among the four that give recent errors, in the report and in `last_error`, even one that was worse, was a lead-in or came before a retreat. An aborted run doesn't.
+- A recent error pushes a command against its limit by the gain that the current correction uses.
 - A lead-in's reading from a command that has since changed can be a recent error, but counts as missing toward the five runs that stop a command.
-- A run whose first `delay` samples are all missing, as after an aborted run, is never a lead-in.
-- A lead-in fills gaps only in the next completed run, and only if that has the same commands and there's still a delay.
-- After an aborted run on a task that wraps, a refused trace, `retreat()` and retuning all leave the next accepted trace's first `delay` samples missing. A trace that this leaves empty is refused as `:nothing_measured`.
+- A lead-in's other readings fill the gaps of the next completed run, for its score and correction. They only do if that run has the same commands, isn't worse without them, and there's still a delay.
+- After an aborted run on a task that wraps, a refused trace, `retreat()`, retuning and starting afresh all leave the next accepted trace's first `delay` samples missing, by the delay in force then. They still have to be valid. A trace that this leaves empty is refused as `:nothing_measured`.
 
 ### The report
 - A completed run leaves only the latest `report_runs` runs, so after that's raised, the report grows by a run at a time. After it's lowered, a save only shrinks at the next completed run, since until then raising it again brings the older runs back.
@@ -49,6 +51,9 @@
 
 ### Tasks and saves
 - First commands that are outside the limits are refused, and not clamped. That goes for a task that I resume with too, though only its locked ones are used.
+- Starting afresh leaves no report, `last_error`, recent errors or row, and keeps every setting but the gain. The next accepted trace that isn't a lead-in is the `:baseline`, however bad it is. Any other edit keeps everything but what it fits. Changing 0 to -0 never starts afresh.
 - A command that fitting moved stays moved if I later undo the edit, and forgotten errors don't come back.
 - A save whose state breaks the rules is refused as damaged even if it's also for another task. One that was altered on purpose, with a new checksum and a state that keeps the rules, is accepted.
 - Every save is of version 3, even if the task doesn't wrap, so an earlier release refuses it as `:unknown_version(3)`.
+- A save of version 1 resumes with no `max_move`. Versions 1 and 2 don't say which commands ran last, so a task that wraps and has a delay resumes from them with a lead-in.
+- A run takes time in proportion to its length plus that of each locked stretch, whatever the smoothing.
