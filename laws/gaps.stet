@@ -20,6 +20,7 @@ pub fn gaps_never_clear_a_worse_run(start: Learner, bad: [F64?], later: [List<F6
   if learner.record(:completed(bad)) != :worse { return true }
 
   for trace in later {
+    // The best is kept throughout. Without this, the proof needs a long search.
     invariant identical(learner.task.target, target)
       and learner.best_commands == start.best_commands
     invariant learner.is_in_row_after(start.filled_errors_for(bad))
